@@ -1,0 +1,33 @@
+// Returns a dance of one whole beat for each of these figures.
+pub fn danced(pairs: Pairs, figures: [Figure]) -> Dance {
+  var dance = Dance.new(pairs)
+  for figure in figures {
+    for _ in 0..ticks_per_beat { dance.step_forward(figure) }
+  }
+
+  dance
+}
+
+test "a call in the middle of a beat waits for the next one" {
+  var dance = Dance.new(3)
+  dance.step_forward(:over_one)
+  for _ in 0..ticks_per_beat { dance.step_forward(:over_two) }
+  expect dance.beats.map(beat => beat.figure) == [:over_one, :over_two]
+}
+
+test "dancing backward goes through each earlier moment, across changes of figure" {
+  var dance = Dance.new(4), earlier = List<Dance>()
+  for figure in Figure.all {
+    for _ in 0..70 {
+      earlier.push(dance)
+      dance.step_forward(figure)
+    }
+  }
+
+  for expected in reverse earlier {
+    dance.step_back()
+    expect dance == expected
+  }
+
+  expect dance == Dance.new(4) and not dance.has_begun()
+}
