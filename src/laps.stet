@@ -1,0 +1,21 @@
+// Facts about counting around a circle, for the proofs in other modules.
+
+pub proof fn whole_laps_are_ignored(at: Int, laps: Int, lap: Int) {
+  require lap > 0
+
+  claim (at + laps * lap).floor_mod(lap) == at.floor_mod(lap)
+}
+
+pub proof fn same_point_is_whole_laps_apart(a: Int, b: Int, lap: Int) {
+  require lap > 0, a.floor_mod(lap) == b.floor_mod(lap)
+
+  claim a - b == (a.floor_div(lap) - b.floor_div(lap)) * lap
+}
+
+pub proof fn moving_on(at: Int, step: Int, lap: Int) {
+  require lap > 0
+
+  claim (at.floor_mod(lap) + step).floor_mod(lap) == (at + step).floor_mod(lap)
+
+  whole_laps_are_ignored(at.floor_mod(lap) + step, at.floor_div(lap), lap)
+}
