@@ -19,3 +19,11 @@ pub proof fn moving_on(at: Int, step: Int, lap: Int) {
 
   whole_laps_are_ignored(at.floor_mod(lap) + step, at.floor_div(lap), lap)
 }
+
+pub proof fn neighbors_a_lap_on(at: Int, lap: Int) {
+  require lap > 0
+
+  claim (at + lap).floor_mod(lap) == at.floor_mod(lap)
+  claim (at + lap + 1).floor_mod(lap) == (at + 1).floor_mod(lap)
+  claim (at + lap - 1).floor_mod(lap) == (at - 1).floor_mod(lap)
+}

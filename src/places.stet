@@ -65,7 +65,7 @@ pub fn bearing(dance: Dance, dancer: Dancer, tick: Size) -> Int {
 
 // Returns the lane in which a dancer makes this beat's pass: 1 for the outside and -1 for the
 // inside. A dancer who's standing keeps to the middle, and lets the other go around.
-fn lane(dance: Dance, dancer: Dancer, beat: Size) -> Int {
+pub fn lane(dance: Dance, dancer: Dancer, beat: Size) -> Int {
   require beat < dance.beats.size
 
   figure = dance.beats[beat].figure

@@ -1,0 +1,124 @@
+// The pole's surface, unrolled. A point on it has a bearing and a *depth*, which is the tick at
+// which the weaving reached it. So each ribbon traces its dancer's path, and below `dance.now`
+// hangs loose.
+import ./dance { Dance, ticks_per_beat }
+import ./figures { Ring }
+import ./laps
+import ./places { Dancer, bearing, circumference, place, reach, spacing }
+
+// Woven ribbons lie flat and nearly touch. Loose ones twist, and look narrower.
+pub const woven_half_width = 42
+const loose_half_width = 18
+
+// What shows at a point. `across` is the bearing from the ribbon's center line to the point. `dip`
+// rises from 0 to `place` as the ribbon gets closer to diving under another.
+pub data Strand { dancer: Dancer, across: Int, dip: Int }
+
+// One ring's closest ribbon to a point. `count` is its dancer's number, but goes on counting past a
+// whole lap, so nothing here has to know where the edges of the cloth are.
+data Closest { ring: Ring, count: Int, across: Int }
+
+fn closest(dance: Dance, ring: Ring, tick: Size, at: Int) -> Closest {
+  require tick <= dance.now
+
+  from_leader = at - places.leader_bearing(dance, ring, tick)
+  count = (from_leader + place).floor_div(spacing)
+  Closest { ring, count, across: from_leader - count * spacing }
+}
+
+fn Closest.dancer(self, dance: Dance) -> Dancer {
+  Dancer { ring: @ring, number: @count.floor_mod(dance.pairs) }
+}
+
+// Returns whether `ribbon`'s dancer passed outside `other`'s, or none if they haven't come to that
+// pass. The first rose meets the first thorn on beat 0, the second thorn on beat 1, and so on.
+fn passed_outside(dance: Dance, ribbon: Closest, other: Closest) -> Bool? {
+  beat = if ribbon.ring is :rose { other.count - ribbon.count } else { ribbon.count - other.count }
+  if not (0 <= beat < dance.beats.size) { return none }
+  places.lane(dance, ribbon.dancer(dance), beat) > places.lane(dance, other.dancer(dance), beat)
+}
+
+// Returns the outermost ribbon at a point, or none where the bare pole shows.
+pub fn strand_at(dance: Dance, depth: Size, at: Int) -> Strand? {
+  tick = min(depth, dance.now)
+  half_width = max(woven_half_width - (depth - tick), loose_half_width)
+  rose = closest(dance, :rose, tick, at)
+  thorn = closest(dance, :thorn, tick, at)
+  has_rose = -half_width <= rose.across < half_width
+  has_thorn = -half_width <= thorn.across < half_width
+  if not has_rose and not has_thorn { return none }
+
+  // Ribbons that touch but haven't crossed lie side by side.
+  shows_rose = if has_rose and has_thorn {
+    passed_outside(dance, rose, thorn) else (rose.across.abs() <= thorn.across.abs())
+  } else {
+    has_rose
+  }
+
+  (ribbon, other) = if shows_rose { (rose, thorn) } else { (thorn, rose) }
+  Strand {
+    dancer: ribbon.dancer(dance),
+    across: ribbon.across,
+    dip: if depth > tick { 0 } else { dip(dance, ribbon, other) },
+  }
+}
+
+fn dip(dance: Dance, ribbon: Closest, other: Closest) -> Int {
+  if passed_outside(dance, ribbon, other) == some(false) { return place }
+  next = Closest { ..other, count: other.count + other.across.sign() }
+  if passed_outside(dance, ribbon, next) == some(false) { other.across.abs() } else { 0 }
+}
+
+// **Outside is on top.** Where and when two dancers met, the cloth shows the ribbon of the one who
+// was farther from the pole.
+pub proof fn outside_is_on_top(dance: Dance, outer: Dancer, inner: Dancer, tick: Size) {
+  require tick <= dance.now, outer.number < dance.pairs, inner.number < dance.pairs
+  require bearing(dance, outer, tick) == bearing(dance, inner, tick)
+  require reach(dance, outer, tick) > reach(dance, inner, tick)
+
+  claim strand_at(dance, tick, bearing(dance, outer, tick))?.dancer == some(outer)
+
+  places.how_dancers_meet(dance, outer, inner, tick)
+  closest_is_own(dance, outer, tick)
+  closest_is_own(dance, inner, tick)
+}
+
+// **No ribbon breaks.** All along a dancer's path, the cloth shows the middle of their ribbon,
+// unless one from the other ring lies over it.
+pub proof fn ribbon_follows_dancer(dance: Dance, dancer: Dancer, tick: Size) {
+  require tick <= dance.now, dancer.number < dance.pairs
+
+  claim strand_at(dance, tick, bearing(dance, dancer, tick)) is some(strand)
+    and (strand.dancer.ring != dancer.ring or (strand.dancer == dancer and strand.across == 0))
+
+  closest_is_own(dance, dancer, tick)
+}
+
+// The cloth has no seam: what would come next beyond one edge is what lies at the other.
+pub proof fn edges_join(dance: Dance, depth: Size, at: Int, a_lap_on: Int) {
+  require a_lap_on == at + dance.pairs * spacing
+
+  claim strand_at(dance, depth, a_lap_on) == strand_at(dance, depth, at)
+
+  // A lap on, every count is greater by `pairs`, and so names the same dancer and the same pass.
+  spec tick = min(depth, dance.now)
+  laps.neighbors_a_lap_on(closest_count(dance, :rose, tick, at), dance.pairs)
+  laps.neighbors_a_lap_on(closest_count(dance, :thorn, tick, at), dance.pairs)
+}
+
+spec fn closest_count(dance: Dance, ring: Ring, tick: Size, at: Int) -> Int {
+  if tick > dance.now { return 0 }
+  (at - places.leader_bearing(dance, ring, tick) + place).floor_div(spacing)
+}
+
+proof fn closest_is_own(dance: Dance, dancer: Dancer, tick: Size) {
+  require tick <= dance.now, dancer.number < dance.pairs
+
+  claim closest(dance, dancer.ring, tick, bearing(dance, dancer, tick)).across == 0
+  claim closest(dance, dancer.ring, tick, bearing(dance, dancer, tick)).dancer(dance) == dancer
+
+  spec at = places.leader_bearing(dance, dancer.ring, tick) + dancer.number * spacing
+  spec whole_laps = at.floor_div(circumference(dance))
+  prove bearing(dance, dancer, tick) == at - whole_laps * dance.pairs * spacing
+  laps.whole_laps_are_ignored(dancer.number, -whole_laps, dance.pairs)
+}
