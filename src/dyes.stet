@@ -1,0 +1,62 @@
+// The colors of the ribbons. They're kept apart from the dance, so recoloring can't disturb a
+// plait.
+import ./places { Dancer }
+
+pub data Rgb { red: u8, green: u8, blue: u8 }
+
+// In the order that recoloring goes through them.
+pub table Dye | hex: u32 {
+  scarlet     | 0xe8383f
+  coral       | 0xff8466
+  orange      | 0xf7931e
+  gold        | 0xffd23f
+  primrose    | 0xfff3a0
+  lime        | 0xa8dc4c
+  green       | 0x2fa858
+  teal        | 0x1fb5ad
+  sky         | 0x7ccbf7
+  blue        | 0x3d6fe8
+  violet      | 0x9159e0
+  lilac       | 0xcfaaf5
+  magenta     | 0xe0409a
+  pink        | 0xffa9c9
+  white       | 0xfaf6ec
+  slate       | 0x66718c
+}
+
+pub fn Dye.rgb(self) -> Rgb {
+  Rgb { red: u8.wrap(@hex >> 16), green: u8.wrap(@hex >> 8), blue: u8.wrap(@hex) }
+}
+
+// Each ring repeats its list. A ring's dyes are all warm or all cool, or all light or all dark, so
+// that the crossings stand out.
+pub table Palette | title: Str   | roses: List<Dye>                                   | thorns: List<Dye> {
+  festival        | "Festival"   | [:scarlet, :gold, :pink]                           | [:blue, :green, :sky]
+  candy           | "Candy cane" | [:scarlet]                                         | [:white]
+  meadow          | "Meadow"     | [:primrose, :white, :lilac]                        | [:green, :teal]
+  rainbow         | "Rainbow"    | [:scarlet, :orange, :gold, :green, :blue, :violet] | [:white]
+  sunset          | "Sunset"     | [:gold, :orange, :coral]                           | [:violet, :magenta, :slate]
+  gingham         | "Gingham"    | [:blue, :white]                                    | [:sky, :white]
+}
+
+pub type Wardrobe { pub readonly palette: Palette = :festival, recolored: Map<Dancer, Dye> = Map() }
+
+pub fn Wardrobe.new() -> Wardrobe { Wardrobe {} }
+
+pub fn Wardrobe.dye(self, dancer: Dancer) -> Dye {
+  if @recolored.get(dancer) is some(chosen) { return chosen }
+  dyes = if dancer.ring is :rose { @palette.roses } else { @palette.thorns }
+  dyes[dancer.number % dyes.size]
+}
+
+pub fn Wardrobe.set_dye(edit self, dancer: Dancer, dye: Dye) { @recolored[dancer] = dye }
+
+// Gives a ribbon the dye that's this many steps on from its own.
+pub fn Wardrobe.recolor(edit self, dancer: Dancer, steps: Int) {
+  @set_dye(dancer, Dye.all[(Int(@dye(dancer)) + steps).floor_mod(Dye.all.size)])
+}
+
+// A new palette recolors every ribbon, including those that were chosen by hand.
+pub fn Wardrobe.next_palette(edit self) {
+  self = Wardrobe { palette: Palette.all[(Int(@palette) + 1) % Palette.all.size] }
+}
