@@ -1,0 +1,74 @@
+import ./dance { ticks_per_beat }
+
+fn App.wait(edit self, frames: Size) {
+  for _ in 0..frames { @advance() }
+}
+
+test "the dancers wait until they're started, and stop when they're paused" {
+  var app = App.new()
+  app.wait(5)
+  expect app.dance.now == 0
+
+  app.act(:start_or_pause)
+  app.wait(5)
+  app.act(:start_or_pause)
+  app.wait(5)
+  expect app.dance.now == 15
+}
+
+test "the pace changes how far a frame goes, and stops at its ends" {
+  (action, ticks) = each((Action.faster, 12), (Action.slower, 1))
+  var app = App.new()
+  for _ in 0..10 { app.act(action) }
+  app.act(:start_or_pause)
+  app.advance()
+  expect app.dance.now == ticks
+}
+
+test "one beat stops exactly between beats, at any pace and in either direction" {
+  var app = App { dance: Dance.new(2), pace: each(Pace.all) }
+  app.act(:start_or_pause)
+  app.advance()
+  for _ in 0..2 {
+    app.act(:one_beat)
+    app.wait(100)
+  }
+
+  expect app.dance.now == 2 * ticks_per_beat
+
+  app.act(:turn_around)
+  app.act(:one_beat)
+  app.wait(100)
+  expect app.dance.now == ticks_per_beat
+}
+
+test "pairs come and go only while nothing is woven" {
+  var app = App.new()
+  app.act(:add_pair)
+  app.act(:start_or_pause)
+  app.advance()
+  app.act(each(:add_pair, :remove_pair))
+  expect app.dance.pairs == 7 and app.refusal == :dance_has_begun
+
+  app.act(:new_dance)
+  for _ in 0..7 { app.act(:remove_pair) }
+  expect app.dance == Dance.new(1) and app.refusal == :last_pair
+}
+
+test "whatever was done, unwinding ends at rest on a bare pole" (steps: List<(Action, u8)>) {
+  var app = App.new()
+  for (action, frames) in steps {
+    app.act(action)
+    app.wait(frames)
+  }
+
+  pairs = app.dance.pairs
+  if app.dance.has_begun() {
+    if not app.is_unwinding { app.act(:turn_around) }
+    if app.motion is not :dancing { app.act(:start_or_pause) }
+    app.wait(app.dance.now)
+    expect app.motion is :resting
+  }
+
+  expect app.dance == Dance.new(pairs) and not app.is_unwinding
+}
