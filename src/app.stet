@@ -1,5 +1,6 @@
 // What the user can do to a dance. This module knows nothing about keys or the screen.
 import ./dance { Dance }
+import ./dyes { Wardrobe }
 import ./figures { Figure }
 
 const starting_pairs = 6
@@ -36,6 +37,7 @@ pub type App {
   pub readonly motion: Motion = :resting,
   pub readonly is_unwinding: Bool = false,
   pub readonly pace: Pace = :walking,
+  pub readonly wardrobe: Wardrobe = Wardrobe.new(),
   // Why the last action was refused, if it was.
   pub readonly refusal: Refusal? = none,
 }

@@ -28,6 +28,11 @@ pub fn dancers(dance: Dance) -> List<Dancer> {
   List.filled_by(2 * dance.pairs, index => dancer_at(index))
 }
 
+// Returns the dancers from the inside lane out, which is the order to draw them in.
+pub fn inside_first(dance: Dance) -> List<Dancer> {
+  dancers(dance).sorted_by(dancer => reach(dance, dancer, dance.now))
+}
+
 pub fn dancer_at(index: Size) -> Dancer {
   Dancer { ring: if index % 2 == 0 { :rose } else { :thorn }, number: index / 2 }
 }

@@ -3,6 +3,10 @@ import extra/term_ui as ui
 import extra/tui { Key, Run, Style }
 import ./app { Action, App, frame_time }
 import ./figures { Figure }
+import ./pole
+
+// The side panel's share of the screen, which leaves 48 of 80 columns for the pole.
+const side_percent: u8 = 38
 
 const muted = Style { dim: true }
 const strong = Style { bold: true }
@@ -35,9 +39,14 @@ pub fn show(edit state: App) {
   handle_keys(edit state)
   if state.motion is not :resting and ui.every("dance", frame_time) { state.advance() }
 
-  status_line(state)
-  figure_menu(state)
-  ui.spacer()
+  ui.row(height: :fill, gap: 2, () => {
+    ui.column(width: :percent(side_percent), () => figure_menu(state))
+    ui.column(width: :fill, () => {
+      status_line(state)
+      ui.canvas((edit frame) => pole.draw(edit frame, state.dance, state.wardrobe))
+    })
+  })
+
   help_lines()
 }
 

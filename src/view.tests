@@ -52,3 +52,29 @@ test "a digit with no figure does nothing" {
   _ = player.play(each("0", "8", "9"))
   expect player.state.called == :over_one
 }
+
+test "dancing backward shows each earlier picture again, through changes of figure" {
+  var player = Player.new(), earlier = List<List<List<Run>>>()
+  _ = player.play(" ")
+  for key in "1234567".chars {
+    for _ in 0..5 {
+      earlier.push(picture(player.look()))
+      _ = player.play("{key}", 5)
+    }
+  }
+
+  _ = player.play("r")
+  for expected in reverse earlier { expect picture(player.play("", 5)) == expected }
+}
+
+// Returns the colors and characters of the pole, leaving out the words around it.
+fn picture(screen: Frame) -> List<List<Run>> {
+  screen.runs().map(runs => runs.filter(run => run.style.color is :rgb(_, _, _)))
+}
+
+test "it draws at any size, with few dancers or many" {
+  var player = Player.new((each(0, 1, 7, 40, 131), each(0, 1, 4, 41)))
+  _ = player.play(each("-----", "+".repeat(60)))
+  _ = player.play(" ", 3)
+  expect player.state.dance.now == 9
+}

@@ -1,0 +1,16 @@
+// How dyes and dancers look on a terminal, in both pictures.
+import extra/tui { Color }
+import ./dyes { Rgb }
+import ./figures { Ring }
+
+// Returns a color at this percentage of its brightness, up to white.
+pub fn lit(rgb: Rgb, percent: Int) -> Color {
+  :rgb(scaled(rgb.red, percent), scaled(rgb.green, percent), scaled(rgb.blue, percent))
+}
+
+fn scaled(channel: u8, percent: Int) -> u8 { u8((Int(channel) * percent / 100).clamp(0, 255)) }
+
+pub table mark(ring: Ring) -> Str {
+  :rose  => "●"
+  :thorn => "◆"
+}

@@ -1,0 +1,80 @@
+// Draws the unrolled pole. A cell is about twice as tall as it's wide, so heights are in half-rows.
+import extra/tui { Frame, Style }
+import ./cloth { Strand }
+import ./dance { Dance, ticks_per_beat }
+import ./dyes { Rgb, Wardrobe }
+import ./ink
+import ./places { place }
+
+const wood = Rgb { red: 0x3a, green: 0x2a, blue: 0x20 }
+
+// The box-drawing diagonals.
+const down_right = "\u{2572}"
+const down_left = "\u{2571}"
+
+// The part of the pole that's on the screen. It starts at the column `left`, and `top` is how many
+// half-rows have scrolled away.
+data Window { left: Int, columns: Size, circumference: Int, beat_height: Int, top: Int }
+
+fn Window.new(dance: Dance, room: Size, rows: Size) -> Window {
+  // Giving every pair the same whole number of columns keeps the weave even.
+  columns = if room < dance.pairs { room } else { room / dance.pairs * dance.pairs }
+
+  // Ribbons slope at about 45 degrees, unless that would leave fewer than six beats in sight.
+  beat_height = max(min(columns.ceil_div(2 * dance.pairs), rows / 3), 2)
+
+  // The weaving goes three quarters of the way down, and from then on the pole scrolls.
+  woven_rows = dance.now * beat_height / ticks_per_beat / 2
+  top = 2 * max(woven_rows - rows * 3 / 4, 0)
+  circumference = places.circumference(dance)
+  Window { left: (room - columns) / 2, columns, circumference, beat_height, top }
+}
+
+fn Window.bearing(self, column: Size) -> Int { (2 * column + 1) * @circumference / (2 * @columns) }
+
+fn Window.column(self, bearing: Int) -> Int { bearing * @columns / @circumference }
+
+fn Window.depth(self, half_row: Size) -> Size {
+  (2 * (@top + half_row) + 1) * ticks_per_beat / (2 * @beat_height)
+}
+
+// Fills the frame with the pole, and with the dancers who hold the ribbons' ends in its last row.
+pub fn draw(edit frame: Frame, dance: Dance, wardrobe: Wardrobe) {
+  if frame.rows == 0 { return }
+  rows = frame.rows - 1
+  window = Window.new(dance, frame.columns, rows)
+  for row in 0..rows {
+    for column in 0..window.columns {
+      (glyph, style) = thread_cell(dance, wardrobe, window.depth(2 * row), window.bearing(column))
+      frame.put(window.left + column, row, glyph, style)
+    }
+  }
+
+  for dancer in places.inside_first(dance) {
+    column = window.column(places.bearing(dance, dancer, dance.now))
+    style = Style { color: ink.lit(wardrobe.dye(dancer).rgb(), 100), bold: true }
+    frame.put(window.left + column, rows, ink.mark(dancer.ring), style)
+  }
+}
+
+// The grain runs along each ribbon, so the weave can be read with no color at all.
+fn thread_cell(dance: Dance, wardrobe: Wardrobe, depth: Size, at: Int) -> (Str, Style) {
+  strand =
+    cloth.strand_at(dance, depth, at) else return (" ", Style { background: ink.lit(wood, 100) })
+  rgb = wardrobe.dye(strand.dancer).rgb()
+  light = light_on(strand)
+  style = Style { color: ink.lit(rgb, light), background: ink.lit(rgb, light * 2 / 5) }
+  (grain(dance, strand, depth), style)
+}
+
+fn grain(dance: Dance, strand: Strand, depth: Size) -> Str {
+  if depth >= dance.now { return "│" }
+  ring = strand.dancer.ring
+  if dance.beats[depth / ticks_per_beat].figure.standing == some(ring) { return "│" }
+  if ring is :rose { down_right } else { down_left }
+}
+
+// Returns a percentage. A ribbon is brightest down its middle, and in shadow where it dives under.
+fn light_on(strand: Strand) -> Int {
+  105 - 25 * strand.across.pow(2) / place.pow(2) - 45 * strand.dip.pow(2) / place.pow(2)
+}
