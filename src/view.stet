@@ -1,12 +1,16 @@
 // What the screen shows, and what each key does.
 import extra/term_ui as ui
-import extra/tui { Key, Run, Style }
+import extra/tui { Frame, Key, Run, Style }
 import ./app { Action, App, frame_time }
 import ./figures { Figure }
+import ./green
 import ./pole
 
 // The side panel's share of the screen, which leaves 48 of 80 columns for the pole.
 const side_percent: u8 = 38
+
+// On a short screen, the list of figures gives way to the dancers.
+const fewest_green_rows = 9
 
 const muted = Style { dim: true }
 const strong = Style { bold: true }
@@ -40,7 +44,7 @@ pub fn show(edit state: App) {
   if state.motion is not :resting and ui.every("dance", frame_time) { state.advance() }
 
   ui.row(height: :fill, gap: 2, () => {
-    ui.column(width: :percent(side_percent), () => figure_menu(state))
+    ui.column(width: :percent(side_percent), () => side_panel(state))
     ui.column(width: :fill, () => {
       status_line(state)
       ui.canvas((edit frame) => pole.draw(edit frame, state.dance, state.wardrobe))
@@ -78,6 +82,28 @@ fn status_line(state: App) {
 
   details = " · beat {state.dance.beats.size} · {beat.figure.title}"
   ui.styled_text([Run { text: doing, style: strong }, Run { text: details }], wraps: false)
+}
+
+fn side_panel(state: App) {
+  ui.with_size((_, rows) => {
+    ui.canvas((edit frame) => {
+      label_corners(edit frame, state)
+      green.draw(edit frame, state.dance, state.wardrobe)
+    })
+
+    if rows >= Figure.all.size + fewest_green_rows { figure_menu(state) }
+  })
+}
+
+// The circle leaves its corners free.
+fn label_corners(edit frame: Frame, state: App) {
+  pairs = state.dance.pairs.with_noun("pair", "pairs")
+  for (row, left, right) in [(0, "● roses", "thorns ◆"), (frame.rows - 1, pairs, state.pace.name)] {
+    if left.char_count() + right.char_count() < frame.columns {
+      frame.put(0, row, left, muted)
+      frame.put(frame.columns - right.char_count(), row, right, muted)
+    }
+  }
 }
 
 fn figure_menu(state: App) {

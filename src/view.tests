@@ -1,5 +1,4 @@
 // A Session runs the view with no terminal.
-import extra/tui { Frame }
 
 type Player { state: App, session: ui.Session }
 
@@ -67,7 +66,7 @@ test "dancing backward shows each earlier picture again, through changes of figu
   for expected in reverse earlier { expect picture(player.play("", 5)) == expected }
 }
 
-// Returns the colors and characters of the pole, leaving out the words around it.
+// Returns the colors and characters of both pictures, leaving out the words around them.
 fn picture(screen: Frame) -> List<List<Run>> {
   screen.runs().map(runs => runs.filter(run => run.style.color is :rgb(_, _, _)))
 }
@@ -77,4 +76,11 @@ test "it draws at any size, with few dancers or many" {
   _ = player.play(each("-----", "+".repeat(60)))
   _ = player.play(" ", 3)
   expect player.state.dance.now == 9
+}
+
+test "the screen shows the pairs and the pace as they change" {
+  var player = Player.new()
+  expect player.look().text().contains("6 pairs") and player.look().text().contains("walking")
+  screen = player.play("++-\x1b[A").text()
+  expect screen.contains("7 pairs") and screen.contains("lively")
 }
