@@ -2,6 +2,7 @@
 import ./dance { Dance }
 import ./dyes { Wardrobe }
 import ./figures { Figure }
+import ./pole { Texture }
 
 const starting_pairs = 6
 
@@ -30,6 +31,7 @@ pub type Action =
   | add_pair
   | remove_pair
   | new_dance
+  | switch_texture
 
 pub type App {
   pub readonly dance: Dance,
@@ -38,6 +40,7 @@ pub type App {
   pub readonly is_unwinding: Bool = false,
   pub readonly pace: Pace = :walking,
   pub readonly wardrobe: Wardrobe = Wardrobe.new(),
+  pub readonly texture: Texture = :satin,
   // Why the last action was refused, if it was.
   pub readonly refusal: Refusal? = none,
 }
@@ -50,7 +53,9 @@ pub table Refusal | message: Str {
   last_pair       | "It takes two to dance."
 }
 
-pub fn App.new() -> App { App { dance: Dance.new(starting_pairs) } }
+pub fn App.new(texture: Texture = :satin) -> App {
+  App { dance: Dance.new(starting_pairs), texture }
+}
 
 fn App.reason_to_refuse(self, action: Action) -> Refusal? {
   match action {
@@ -77,6 +82,7 @@ pub fn App.act(edit self, action: Action) {
     :call(figure) => @called = figure
     :add_pair => @dance = Dance.new(@dance.pairs + 1)
     :remove_pair => @dance = Dance.new(@dance.pairs - 1)
+    :switch_texture => @texture = if @texture is :satin { :threads } else { :satin }
     :new_dance => {
       @dance = Dance.new(@dance.pairs)
       @motion = :resting

@@ -16,10 +16,14 @@ data Options is cli.Cli {}
 const time_to_stop = 5s
 
 // Takes over the terminal, runs the view until it ends, and then puts the terminal back.
-fn run_on_screen(edit app: App) -> ui.Ending {
+fn run_on_screen() -> ui.Ending {
   (ending, received) = terminal.full_screen(time_to_stop, screen => with ScreenIo = screen.io() {
-    ui.run(edit app, (edit draft, edit provider) => with ui.View = edit provider {
-      view.show(edit draft)
+    can_shade = ScreenIo.palette() is :ansi256 | :true_color
+    var app = App.new(if can_shade { :satin } else { :threads })
+
+    // `ui.run` would copy the whole record of the dance for every frame.
+    ui.run_without_undo(ui.Options { uses_mouse: false }, (edit provider) => {
+      with ui.View = edit provider { view.show(edit app) }
     })
   })
 
@@ -30,10 +34,7 @@ fn run_on_screen(edit app: App) -> ui.Ending {
 
 fn main() -> u8 {
   _ = cli.read<Options>("maypole") catch e { return cli.report(e) }
-  var app = App.new()
-  ending = run_on_screen(edit app) catch e {
-    return io.report(1, "maypole: can't use the terminal: {e}")
-  }
+  ending = run_on_screen() catch e { return io.report(1, "maypole: can't use the terminal: {e}") }
 
   match ending {
     :quit => 0

@@ -36,3 +36,17 @@ test "it says so if there's no terminal" {
   Terminal.attached = false
   expect main() == 1 and Log.lines.any(line => line.contains("can't use the terminal"))
 }
+
+test "it starts in satin only if the terminal has the colors for it" {
+  run_as_written()
+  (name, value, is_satin) = each(
+    ("COLORTERM", "truecolor", true),
+    ("TERM", "xterm-256color", true),
+    ("TERM", "xterm", false),
+    ("NO_COLOR", "1", false),
+  )
+  Env.vars["TERM"] = "xterm-256color"
+  Env.vars[name] = value
+  Stdin.after(1s, "q")
+  expect main() == 0 and Stdout.out.contains("▀") == is_satin
+}

@@ -1,5 +1,5 @@
 // Draws the unrolled pole. A cell is about twice as tall as it's wide, so heights are in half-rows.
-import extra/tui { Frame, Style }
+import extra/tui { Color, Frame, Style }
 import ./cloth { Strand }
 import ./dance { Dance, ticks_per_beat }
 import ./dyes { Rgb, Wardrobe }
@@ -7,6 +7,9 @@ import ./ink
 import ./places { place }
 
 const wood = Rgb { red: 0x3a, green: 0x2a, blue: 0x20 }
+
+// Satin is made of shaded half-blocks, which need many colors. Threads can be read with none.
+pub type Texture = satin | threads
 
 // The box-drawing diagonals.
 const down_right = "\u{2572}"
@@ -39,13 +42,25 @@ fn Window.depth(self, half_row: Size) -> Size {
 }
 
 // Fills the frame with the pole, and with the dancers who hold the ribbons' ends in its last row.
-pub fn draw(edit frame: Frame, dance: Dance, wardrobe: Wardrobe) {
+pub fn draw(edit frame: Frame, dance: Dance, wardrobe: Wardrobe, texture: Texture) {
   if frame.rows == 0 { return }
   rows = frame.rows - 1
   window = Window.new(dance, frame.columns, rows)
   for row in 0..rows {
     for column in 0..window.columns {
-      (glyph, style) = thread_cell(dance, wardrobe, window.depth(2 * row), window.bearing(column))
+      (upper, lower, at) =
+        (window.depth(2 * row), window.depth(2 * row + 1), window.bearing(column))
+      (glyph, style) = match texture {
+        :threads => thread_cell(dance, wardrobe, upper, at)
+        :satin => (
+          "▀",
+          Style {
+            color: satin_color(dance, wardrobe, upper, at),
+            background: satin_color(dance, wardrobe, lower, at),
+          },
+        )
+      }
+
       frame.put(window.left + column, row, glyph, style)
     }
   }
@@ -57,7 +72,11 @@ pub fn draw(edit frame: Frame, dance: Dance, wardrobe: Wardrobe) {
   }
 }
 
-// The grain runs along each ribbon, so the weave can be read with no color at all.
+fn satin_color(dance: Dance, wardrobe: Wardrobe, depth: Size, at: Int) -> Color {
+  strand = cloth.strand_at(dance, depth, at) else return ink.lit(wood, 100)
+  ink.lit(wardrobe.dye(strand.dancer).rgb(), light_on(strand))
+}
+
 fn thread_cell(dance: Dance, wardrobe: Wardrobe, depth: Size, at: Int) -> (Str, Style) {
   strand =
     cloth.strand_at(dance, depth, at) else return (" ", Style { background: ink.lit(wood, 100) })
@@ -67,6 +86,7 @@ fn thread_cell(dance: Dance, wardrobe: Wardrobe, depth: Size, at: Int) -> (Str, 
   (grain(dance, strand, depth), style)
 }
 
+// The grain runs along the ribbon.
 fn grain(dance: Dance, strand: Strand, depth: Size) -> Str {
   if depth >= dance.now { return "│" }
   ring = strand.dancer.ring

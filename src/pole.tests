@@ -1,15 +1,15 @@
 import ./dance as history
 import ./figures { Figure }
 
-fn drawn(dance: Dance, size: (Int, Int)) -> Frame {
+fn drawn(dance: Dance, size: (Int, Int), texture: Texture) -> Frame {
   var frame = Frame.new(size)
-  draw(edit frame, dance, Wardrobe.new())
+  draw(edit frame, dance, Wardrobe.new(), texture)
   frame
 }
 
 // Returns the picture, with R for the grain of a rose's ribbon and t for a thorn's.
 fn sketch(dance: Dance, size: (Int, Int)) -> Text {
-  drawn(dance, size).text().replace(down_right, "R").replace(down_left, "t")
+  drawn(dance, size, :threads).text().replace(down_right, "R").replace(down_left, "t")
 }
 
 test "before a dance, the ribbons hang straight down to their dancers, in the middle of the room" {
@@ -37,4 +37,43 @@ test "the ribbons of a ring that stands run straight down" {
 test "a long dance scrolls, and keeps the weaving and the loose ends in sight" {
   picture = sketch(history.danced(6, List.filled(101, Figure.over_two)), (48, 21))
   for row, line in picture.lines()[..20] { expect line.contains("│") == (row >= 15) }
+}
+
+// Returns the color of each half-row of each column.
+fn pixels(frame: Frame) -> Map<(Int, Int), Color> {
+  var colors = Map<(Int, Int), Color>()
+  for row, runs in frame.runs() {
+    for column, style in runs.flat_map(run => List.filled(run.text.char_count(), run.style)) {
+      colors[(column, 2 * row)] = style.color
+      colors[(column, 2 * row + 1)] = style.background
+    }
+  }
+
+  colors
+}
+
+test "on the screen, each crossing has the color of the dancer who was outside" {
+  // At this size a place is 4 columns wide, and a beat is 4 half-rows tall.
+  dance = history.danced(3, [each(Figure.all), each(Figure.all), :over_one, :roses_stand])
+  colors = pixels(drawn(dance, (24, 20), :satin))
+  dancers = places.dancers(dance)
+  var crossings = 0
+  for tick in 0..dance.now {
+    for outer in dancers {
+      at = places.bearing(dance, outer, tick)
+      is_passing_outside = dancers.any(
+        inner => places.bearing(dance, inner, tick) == at
+          and places.reach(dance, inner, tick) < places.reach(dance, outer, tick)
+      )
+      if is_passing_outside {
+        shown = colors.get((at / 12, tick / 12))
+        expect List
+          .filled_by(16, step => 90 + step)
+          .any(light => shown == ink.lit(Wardrobe.new().dye(outer).rgb(), light))
+        crossings += 1
+      }
+    }
+  }
+
+  expect crossings == 12
 }

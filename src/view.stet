@@ -24,6 +24,7 @@ const key_help: List<(Text, Text)> = [
   ("+-", "pairs"),
   ("n", "new dance"),
   ("q", "quit"),
+  ("t", "texture"),
 ]
 
 table action_for(key: Key) -> Action? {
@@ -35,6 +36,7 @@ table action_for(key: Key) -> Action? {
   :char('+') or :char('=') => :add_pair
   :char('-')               => :remove_pair
   :char('n')               => :new_dance
+  :char('t')               => :switch_texture
   else                     => none
 }
 
@@ -47,7 +49,7 @@ pub fn show(edit state: App) {
     ui.column(width: :percent(side_percent), () => side_panel(state))
     ui.column(width: :fill, () => {
       status_line(state)
-      ui.canvas((edit frame) => pole.draw(edit frame, state.dance, state.wardrobe))
+      ui.canvas((edit frame) => pole.draw(edit frame, state.dance, state.wardrobe, state.texture))
     })
   })
 

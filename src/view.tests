@@ -84,3 +84,10 @@ test "the screen shows the pairs and the pace as they change" {
   screen = player.play("++-\x1b[A").text()
   expect screen.contains("7 pairs") and screen.contains("lively")
 }
+
+test "t switches between satin and threads" {
+  var player = Player.new()
+  expect player.look().text().contains("▀")
+  expect not player.play("t").text().contains("▀")
+  expect player.play("t").text().contains("▀")
+}
