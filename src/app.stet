@@ -2,6 +2,7 @@
 import ./dance { Dance }
 import ./dyes { Wardrobe }
 import ./figures { Figure }
+import ./places { Dancer }
 import ./pole { Texture }
 
 const starting_pairs = 6
@@ -21,6 +22,11 @@ pub table Pace | ticks_per_frame: Size {
 
 pub type Motion = resting | to_end_of_beat | dancing
 
+pub table Way | step: Int {
+  previous    | -1
+  next        | 1
+}
+
 pub type Action =
   | start_or_pause
   | one_beat
@@ -32,6 +38,10 @@ pub type Action =
   | remove_pair
   | new_dance
   | switch_texture
+  | pick(Way)
+  | recolor(Way)
+  | recolor_ring
+  | next_palette
 
 pub type App {
   pub readonly dance: Dance,
@@ -41,11 +51,15 @@ pub type App {
   pub readonly pace: Pace = :walking,
   pub readonly wardrobe: Wardrobe = Wardrobe.new(),
   pub readonly texture: Texture = :satin,
+  // The dancer whose ribbon is to be recolored.
+  pub readonly picked: Dancer = places.dancer_at(0),
   // Why the last action was refused, if it was.
   pub readonly refusal: Refusal? = none,
 }
   // The dancers face forward again once there's nothing left to unwind.
   claim if @is_unwinding { @dance.now > 0 }
+  // The picked dancer is one of those who are there.
+  claim @picked.number < @dance.pairs
 
 pub table Refusal | message: Str {
   nothing_woven   | "There's nothing to unwind yet."
@@ -81,7 +95,14 @@ pub fn App.act(edit self, action: Action) {
     :slower => @pace = Pace.all[max(Int(@pace) - 1, 0)]
     :call(figure) => @called = figure
     :add_pair => @dance = Dance.new(@dance.pairs + 1)
-    :remove_pair => @dance = Dance.new(@dance.pairs - 1)
+    :remove_pair => {
+      @dance = Dance.new(@dance.pairs - 1)
+      @picked.number = min(@picked.number, @dance.pairs - 1)
+    }
+    :pick(way) => @picked = neighbor(@dance, @picked, way)
+    :recolor(way) => @wardrobe.recolor(@picked, way.step)
+    :recolor_ring => @wardrobe.spread_dye(@picked, @dance.pairs)
+    :next_palette => @wardrobe.next_palette()
     :switch_texture => @texture = if @texture is :satin { :threads } else { :satin }
     :new_dance => {
       @dance = Dance.new(@dance.pairs)
@@ -89,6 +110,15 @@ pub fn App.act(edit self, action: Action) {
       @is_unwinding = false
     }
   }
+}
+
+// Returns the next dancer to the left or right on the unrolled pole, as they stand now.
+fn neighbor(dance: Dance, dancer: Dancer, way: Way) -> Dancer {
+  claim result.number < dance.pairs
+
+  in_line = places.dancers(dance).sorted_by(other => places.bearing(dance, other, dance.now))
+  index = in_line.find(dancer) else panic("the picked dancer is in the dance")
+  in_line[(index + way.step).floor_mod(in_line.size)]
 }
 
 // Moves the dancers on by one frame's worth of ticks.

@@ -72,3 +72,22 @@ test "whatever was done, unwinding ends at rest on a bare pole" (steps: List<(Ac
 
   expect app.dance == Dance.new(pairs) and not app.is_unwinding
 }
+
+test "picking goes by where the dancers stand now, and visits each of them" {
+  var app = App { dance: Dance.new(2) }, visited = List<Text>()
+  app.act(:one_beat)
+  app.wait(100)
+  for _ in 0..4 {
+    app.act(:pick(:next))
+    visited.push("{app.picked.ring.name} {app.picked.number}")
+  }
+
+  expect visited == ["thorn 1", "rose 1", "thorn 0", "rose 0"]
+}
+
+test "a dye can be given to a whole ring" {
+  var app = App { dance: Dance.new(2) }
+  app.act(:recolor_ring)
+  dyes = places.dancers(app.dance).map(dancer => app.wardrobe.dye(dancer))
+  expect dyes == [:scarlet, :blue, :scarlet, :green]
+}

@@ -49,11 +49,17 @@ pub fn Wardrobe.dye(self, dancer: Dancer) -> Dye {
   dyes[dancer.number % dyes.size]
 }
 
-pub fn Wardrobe.set_dye(edit self, dancer: Dancer, dye: Dye) { @recolored[dancer] = dye }
+fn Wardrobe.set_dye(edit self, dancer: Dancer, dye: Dye) { @recolored[dancer] = dye }
 
 // Gives a ribbon the dye that's this many steps on from its own.
 pub fn Wardrobe.recolor(edit self, dancer: Dancer, steps: Int) {
   @set_dye(dancer, Dye.all[(Int(@dye(dancer)) + steps).floor_mod(Dye.all.size)])
+}
+
+// Gives the whole of a dancer's ring that dancer's dye.
+pub fn Wardrobe.spread_dye(edit self, dancer: Dancer, pairs: Size) {
+  dye = @dye(dancer)
+  for number in 0..pairs { @set_dye(Dancer { ring: dancer.ring, number }, dye) }
 }
 
 // A new palette recolors every ribbon, including those that were chosen by hand.

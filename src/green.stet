@@ -68,7 +68,7 @@ fn Dots.draw(self, edit frame: Frame) {
   }
 }
 
-pub fn draw(edit frame: Frame, dance: Dance, wardrobe: Wardrobe) {
+pub fn draw(edit frame: Frame, dance: Dance, wardrobe: Wardrobe, picked: Dancer) {
   ground = Ground.new(frame.columns, frame.rows)
   dancers = places.inside_first(dance)
 
@@ -87,7 +87,7 @@ pub fn draw(edit frame: Frame, dance: Dance, wardrobe: Wardrobe) {
   dots.draw(edit frame)
   put(edit frame, ground.center, "✿", Style { color: ink.lit(garland, 100), bold: true })
   for dancer in dancers {
-    style = Style { color: ink.lit(wardrobe.dye(dancer).rgb(), 100), bold: true }
+    style = ink.mark_style(wardrobe, dancer, picked)
     put(edit frame, ground.position(dance, dancer), ink.mark(dancer.ring), style)
   }
 }

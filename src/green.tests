@@ -7,7 +7,7 @@ const rows = 15
 // Returns the columns and rows from the pole to each place where this character is drawn.
 fn offsets(dance: Dance, mark: Char) -> List<(Int, Int)> {
   var frame = Frame.new((columns, rows)), found = List<(Int, Int)>()
-  draw(edit frame, dance, Wardrobe.new())
+  draw(edit frame, dance, Wardrobe.new(), places.dancer_at(0))
   for row, line in frame.text().lines() {
     for column, char in line.char_list() {
       if char == mark { found.push((column - columns / 2, row - rows / 2)) }

@@ -1,7 +1,8 @@
 // How dyes and dancers look on a terminal, in both pictures.
-import extra/tui { Color }
-import ./dyes { Rgb }
+import extra/tui { Color, Style }
+import ./dyes { Rgb, Wardrobe }
 import ./figures { Ring }
+import ./places { Dancer }
 
 // Returns a color at this percentage of its brightness, up to white.
 pub fn lit(rgb: Rgb, percent: Int) -> Color {
@@ -13,4 +14,9 @@ fn scaled(channel: u8, percent: Int) -> u8 { u8((Int(channel) * percent / 100).c
 pub table mark(ring: Ring) -> Str {
   :rose  => "●"
   :thorn => "◆"
+}
+
+// The picked dancer stands out as a block of their color.
+pub fn mark_style(wardrobe: Wardrobe, dancer: Dancer, picked: Dancer) -> Style {
+  Style { color: lit(wardrobe.dye(dancer).rgb(), 100), bold: true, reverse: dancer == picked }
 }

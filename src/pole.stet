@@ -4,7 +4,7 @@ import ./cloth { Strand }
 import ./dance { Dance, ticks_per_beat }
 import ./dyes { Rgb, Wardrobe }
 import ./ink
-import ./places { place }
+import ./places { Dancer, place }
 
 const wood = Rgb { red: 0x3a, green: 0x2a, blue: 0x20 }
 
@@ -42,7 +42,7 @@ fn Window.depth(self, half_row: Size) -> Size {
 }
 
 // Fills the frame with the pole, and with the dancers who hold the ribbons' ends in its last row.
-pub fn draw(edit frame: Frame, dance: Dance, wardrobe: Wardrobe, texture: Texture) {
+pub fn draw(edit frame: Frame, dance: Dance, wardrobe: Wardrobe, picked: Dancer, texture: Texture) {
   if frame.rows == 0 { return }
   rows = frame.rows - 1
   window = Window.new(dance, frame.columns, rows)
@@ -67,7 +67,7 @@ pub fn draw(edit frame: Frame, dance: Dance, wardrobe: Wardrobe, texture: Textur
 
   for dancer in places.inside_first(dance) {
     column = window.column(places.bearing(dance, dancer, dance.now))
-    style = Style { color: ink.lit(wardrobe.dye(dancer).rgb(), 100), bold: true }
+    style = ink.mark_style(wardrobe, dancer, picked)
     frame.put(window.left + column, rows, ink.mark(dancer.ring), style)
   }
 }

@@ -4,6 +4,7 @@ import extra/tui { Frame, Key, Run, Style }
 import ./app { Action, App, frame_time }
 import ./figures { Figure }
 import ./green
+import ./ink
 import ./pole
 
 // The side panel's share of the screen, which leaves 48 of 80 columns for the pole.
@@ -24,6 +25,11 @@ const key_help: List<(Text, Text)> = [
   ("+-", "pairs"),
   ("n", "new dance"),
   ("q", "quit"),
+  ("1-{Figure.all.size}", "figure"),
+  ("←→", "pick ribbon"),
+  ("c/C", "recolor"),
+  ("a", "all its ring"),
+  ("p", "palette"),
   ("t", "texture"),
 ]
 
@@ -37,6 +43,12 @@ table action_for(key: Key) -> Action? {
   :char('-')               => :remove_pair
   :char('n')               => :new_dance
   :char('t')               => :switch_texture
+  :left                    => :pick(:previous)
+  :right                   => :pick(:next)
+  :char('c')               => :recolor(:next)
+  :char('C')               => :recolor(:previous)
+  :char('a')               => :recolor_ring
+  :char('p')               => :next_palette
   else                     => none
 }
 
@@ -49,7 +61,16 @@ pub fn show(edit state: App) {
     ui.column(width: :percent(side_percent), () => side_panel(state))
     ui.column(width: :fill, () => {
       status_line(state)
-      ui.canvas((edit frame) => pole.draw(edit frame, state.dance, state.wardrobe, state.texture))
+      ui.canvas(
+        (edit frame) => pole.draw(
+          edit frame,
+          state.dance,
+          state.wardrobe,
+          state.picked,
+          state.texture,
+        )
+      )
+      ribbon_line(state)
     })
   })
 
@@ -86,11 +107,23 @@ fn status_line(state: App) {
   ui.styled_text([Run { text: doing, style: strong }, Run { text: details }], wraps: false)
 }
 
+fn ribbon_line(state: App) {
+  picked = state.picked
+  dye = state.wardrobe.dye(picked)
+  runs = [
+    Run { text: ink.mark(picked.ring), style: ink.mark_style(state.wardrobe, picked, picked) },
+    Run { text: " {picked.ring.name} {picked.number + 1} is {dye.name}" },
+    Run { text: " · {state.wardrobe.palette.title} palette", style: muted },
+  ]
+
+  ui.styled_text(runs, wraps: false)
+}
+
 fn side_panel(state: App) {
   ui.with_size((_, rows) => {
     ui.canvas((edit frame) => {
       label_corners(edit frame, state)
-      green.draw(edit frame, state.dance, state.wardrobe)
+      green.draw(edit frame, state.dance, state.wardrobe, state.picked)
     })
 
     if rows >= Figure.all.size + fewest_green_rows { figure_menu(state) }

@@ -91,3 +91,20 @@ test "t switches between satin and threads" {
   expect not player.play("t").text().contains("▀")
   expect player.play("t").text().contains("▀")
 }
+
+test "the arrows pick a ribbon, and c and C recolor it" {
+  var player = Player.new()
+  expect player.look().text().contains("rose 1 is scarlet · Festival palette")
+  expect player.play("c").text().contains("rose 1 is coral")
+  expect player.play("\x1b[CC").text().contains("thorn 1 is sky")
+  expect player.play("\x1b[D\x1b[D").text().contains("thorn 6 is sky")
+  expect player.play("-p").text().contains("thorn 5 is white · Candy cane palette")
+}
+
+test "recoloring changes the woven part of a ribbon too, and can be taken back" {
+  var player = Player.new()
+  _ = player.play(" ", 64)
+  before = picture(player.play(" "))
+  expect picture(player.play("c"))[2] != before[2]
+  expect picture(player.play("C")) == before
+}
