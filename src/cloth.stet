@@ -7,7 +7,7 @@ import ./laps
 import ./places { Dancer, bearing, circumference, place, reach, spacing }
 
 // Woven ribbons lie flat and nearly touch. Loose ones twist, and look narrower.
-pub const woven_half_width = 42
+pub const woven_half_width = 39
 const loose_half_width = 18
 
 // What shows at a point. `across` is the bearing from the ribbon's center line to the point. `dip`

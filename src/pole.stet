@@ -96,5 +96,5 @@ fn grain(dance: Dance, strand: Strand, depth: Size) -> Str {
 
 // Returns a percentage. A ribbon is brightest down its middle, and in shadow where it dives under.
 fn light_on(strand: Strand) -> Int {
-  105 - 25 * strand.across.pow(2) / place.pow(2) - 45 * strand.dip.pow(2) / place.pow(2)
+  105 - 12 * strand.across.pow(2) / place.pow(2) - 45 * strand.dip.pow(2) / place.pow(2)
 }

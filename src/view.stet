@@ -8,7 +8,7 @@ import ./ink
 import ./pole
 
 // The side panel's share of the screen, which leaves 48 of 80 columns for the pole.
-const side_percent: u8 = 38
+const side_percent: u8 = 39
 
 // On a short screen, the list of figures gives way to the dancers.
 const fewest_green_rows = 9
