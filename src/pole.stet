@@ -19,9 +19,12 @@ const down_left = "\u{2571}"
 // half-rows have scrolled away.
 data Window { left: Int, columns: Size, circumference: Int, beat_height: Int, top: Int }
 
+// Returns whether there are more ribbons than columns, so that some can't be seen.
+fn is_crowded(dance: Dance, room: Size) -> Bool { 2 * dance.pairs > room }
+
 fn Window.new(dance: Dance, room: Size, rows: Size) -> Window {
   // Giving every pair the same whole number of columns keeps the weave even.
-  columns = if room < dance.pairs { room } else { room / dance.pairs * dance.pairs }
+  columns = if is_crowded(dance, room) { room } else { room / dance.pairs * dance.pairs }
 
   // Ribbons slope at about 45 degrees, unless that would leave fewer than six beats in sight.
   beat_height = max(min(columns.ceil_div(2 * dance.pairs), rows / 3), 2)
@@ -63,6 +66,10 @@ pub fn draw(edit frame: Frame, dance: Dance, wardrobe: Wardrobe, picked: Dancer,
 
       frame.put(window.left + column, row, glyph, style)
     }
+  }
+
+  if is_crowded(dance, frame.columns) {
+    return frame.put(0, rows, "Widen the window to see every ribbon.", Style { color: :yellow })
   }
 
   for dancer in places.inside_first(dance) {

@@ -77,3 +77,16 @@ test "on the screen, each crossing has the color of the dancer who was outside" 
 
   expect crossings == 12
 }
+
+test "every ribbon hangs in sight if there's a column for each, and otherwise it says so" {
+  pairs = each(1..=30)
+  frame = drawn(Dance.new(pairs), (48, 21), :satin)
+  expect frame.text().contains("Widen the window") == (pairs > 24)
+  if pairs <= 24 {
+    window = Window.new(Dance.new(pairs), 48, 20)
+    seen = List
+      .filled_by(window.columns, column => window.bearing(column))
+      .filter_map(at => cloth.strand_at(Dance.new(pairs), window.depth(39), at)?.dancer)
+    expect Set.of(seen).size == 2 * pairs
+  }
+}
