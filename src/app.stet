@@ -123,6 +123,14 @@ fn neighbor(dance: Dance, dancer: Dancer, way: Way) -> Dancer {
 
 // Moves the dancers on by one frame's worth of ticks.
 pub fn App.advance(edit self) {
+  // Dancing on only adds to the record, and unwinding only takes from its end.
+  claim @dance.pairs == old @dance.pairs
+  claim if old @is_unwinding {
+    @dance.now <= old @dance.now and @dance.beats.is_prefix_of(old @dance.beats)
+  } else {
+    @dance.now >= old @dance.now and (old @dance.beats).is_prefix_of(@dance.beats)
+  }
+
   for _ in 0..@pace.ticks_per_frame {
     if @motion is :resting { return }
     @step()

@@ -1,6 +1,4 @@
 // Types into the built program, PROGRAM, on a terminal of its own, and checks what it draws.
-//
-// Keep this to starting, a key or two and quitting. Test whole screens with a ui.Session.
 import exec
 import net
 import settings
@@ -31,6 +29,14 @@ fn main() {
   wait_for(terminal, edit screen, "Press space to dance")
   terminal.add(" ".bytes)
   wait_for(terminal, edit screen, "Weaving · beat 2")
+  terminal.add("r".bytes)
+  wait_for(terminal, edit screen, "Press space to dance")
+
+  // A crowd, at the fastest pace, through a change of figure and all the way back.
+  terminal.add("+".repeat(500) + "\x1b[A".repeat(4) + " ")
+  wait_for(terminal, edit screen, "Weaving")
+  terminal.add("3".bytes)
+  wait_for(terminal, edit screen, "· Roses stand still")
   terminal.add("r".bytes)
   wait_for(terminal, edit screen, "Press space to dance")
   terminal.add("q".bytes)
