@@ -11,3 +11,15 @@
 4. **Backward undoes forward.** Dancing backward gives back exactly the plait and the places that there were before, through any changes of figure.
 5. **What's woven stays woven.** Only unwinding, or starting a new dance, takes a crossing away. Nobody joins or leaves in the middle of a dance.
 6. **A figure is what it's called.** In "over two, under two", every dancer goes over two and under two, and a ring that stands still doesn't move.
+
+## Other rules
+- The pole is cut open at the top of the view from above, and is seen from outside, so the roses' ribbons run down to the right.
+- Figures keep time from the dance's first beat, and not from the call. So the first run of overs or unders after a call may be longer or shorter than the rest.
+- With an odd number of pairs, the basket leaves one dancer of each ring without a partner, and its pattern has a flaw there.
+- Ribbons that touch, but whose dancers haven't begun that pass, lie side by side.
+- Reversing doesn't start or pause the dancers. Unwinding stops at the bare pole, where they rest and face forward again.
+- The status line names the figure that's being woven or unwound. The list marks the one that was called last, and is hidden on a short screen.
+- A dance starts with six pairs, and needs at least one. There's no upper limit, but the screen says when it's too narrow to show every ribbon.
+- Once the weaving is three quarters of the way down, the pole scrolls. All of the dance is kept, and can be unwound.
+- Recoloring changes a whole ribbon, including what's woven, and isn't undone by unwinding. A new dance keeps the colors, the pace and the figure. A new palette replaces colors that were chosen by hand.
+- It starts in threads if the terminal has fewer than 256 colors, or NO_COLOR is set.
