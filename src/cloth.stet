@@ -116,9 +116,4 @@ proof fn closest_is_own(dance: Dance, dancer: Dancer, tick: Size) {
 
   claim closest(dance, dancer.ring, tick, bearing(dance, dancer, tick)).across == 0
   claim closest(dance, dancer.ring, tick, bearing(dance, dancer, tick)).dancer(dance) == dancer
-
-  spec at = places.leader_bearing(dance, dancer.ring, tick) + dancer.number * spacing
-  spec whole_laps = at.floor_div(circumference(dance))
-  prove bearing(dance, dancer, tick) == at - whole_laps * dance.pairs * spacing
-  laps.whole_laps_are_ignored(dancer.number, -whole_laps, dance.pairs)
 }

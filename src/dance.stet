@@ -59,15 +59,12 @@ pub fn unwinds_exactly(start: Dance, calls: [Figure]) -> Bool {
   claim result
 
   var dance = start
-  for done, called in calls {
-    invariant dance.now == start.now + done and dance.pairs == start.pairs
-    invariant dance.beats[..start.beats.size] == start.beats
-
-    dance.step_forward(called)
-  }
+  for called in calls { dance.step_forward(called) }
 
   for undone in 0..calls.size {
     invariant dance.now == start.now + calls.size - undone and dance.pairs == start.pairs
+
+    // The beats that were there at the start are never touched.
     invariant dance.beats[..start.beats.size] == start.beats
 
     dance.step_back()

@@ -16,8 +16,6 @@ pub proof fn moving_on(at: Int, step: Int, lap: Int) {
   require lap > 0
 
   claim (at.floor_mod(lap) + step).floor_mod(lap) == (at + step).floor_mod(lap)
-
-  whole_laps_are_ignored(at.floor_mod(lap) + step, at.floor_div(lap), lap)
 }
 
 pub proof fn neighbors_a_lap_on(at: Int, lap: Int) {

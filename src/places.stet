@@ -124,7 +124,6 @@ pub proof fn how_dancers_meet(dance: Dance, a: Dancer, b: Dancer, tick: Size) {
   spec at_b = leader_bearing(dance, b.ring, tick) + b.number * spacing
   spec ahead = at_a.floor_div(circumference(dance)) - at_b.floor_div(circumference(dance))
   laps.same_point_is_whole_laps_apart(at_a, at_b, circumference(dance))
-  prove at_a - at_b == ahead * dance.pairs * spacing
   laps.whole_laps_are_ignored(a.number, -ahead, dance.pairs)
   laps.whole_laps_are_ignored(b.number, ahead, dance.pairs)
 }
