@@ -33,6 +33,9 @@ It looks best at 80 by 24 or larger, with 256 colors or more. For a first dance,
 | 6 Basket, in couples | Over two and under two, with each couple taking the same path |
 | 7 Barber's pole | The roses stay outside, and wrap the pole in a spiral |
 
+## How many dancers fit
+At 80 by 24, every dancer is in sight in the view from above with up to 24 pairs, which is also as many as the pole can show. At 60 by 20 that holds with up to 16 pairs. Dancers who are less than a cell apart are drawn side by side. In a larger crowd there may be no free cell nearby, and then one drops out of sight for a moment. That starts at about 50 pairs at 80 by 24, and 19 at 60 by 20.
+
 ## What's proved
 These hold for any number of pairs and any sequence of figures.
 - At the point on the cloth where two dancers met, the ribbon on top is that of the one who was farther from the pole (src/cloth.stet).

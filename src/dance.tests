@@ -8,6 +8,11 @@ pub fn danced(pairs: Pairs, figures: [Figure]) -> Dance {
   dance
 }
 
+// Returns a figure for each beat of a dance in which every figure is followed by every figure.
+pub fn every_change() -> List<Figure> {
+  Figure.all.flat_map(first => Figure.all.flat_map(second => [first, second]))
+}
+
 test "a call in the middle of a beat waits for the next one" {
   var dance = Dance.new(3)
   dance.step_forward(:over_one)

@@ -13,16 +13,32 @@ const garland = Rgb { red: 0xff, green: 0xe9, blue: 0x9a }
 // A position, in cells from the top left of the frame.
 data Point { x: F64, y: F64 }
 
+data Cell { column: Int, row: Int }
+
+fn Point.cell(self) -> Cell { Cell { column: whole(@x), row: whole(@y) } }
+
+// Returns the square of the distance to the middle of a cell, in columns.
+fn Point.distance_squared(self, cell: Cell) -> F64 {
+  (F64(cell.column) + 0.5 - @x).powi(2) + (2.0 * (F64(cell.row) + 0.5 - @y)).powi(2)
+}
+
+// Just over a cell's diagonal, so that dancers who are a lane apart are never in the same cell.
+const narrowest_lane = 1.125
+
 // The radii are in rows, and a row is as tall as two columns are wide.
-data Ground { center: Point, middle_radius: F64, lane_width: F64 }
+data Ground { columns: Size, rows: Size, center: Point, middle_radius: F64, lane_width: F64 }
 
 fn Ground.new(columns: Size, rows: Size) -> Ground {
   outer_radius = max(min((rows - 1) / 2, (columns - 2) / 4), 2)
-  lane_width = max(outer_radius / 7, 1)
+
+  // On the smallest ground, lanes of that width would reach past the pole.
+  lane_width = min(max(F64(outer_radius / 7), narrowest_lane), F64(outer_radius) / 2.0)
   Ground {
+    columns,
+    rows,
     center: Point { x: F64(columns / 2) + 0.5, y: F64(rows / 2) + 0.5 },
-    middle_radius: F64(outer_radius - lane_width),
-    lane_width: F64(lane_width),
+    middle_radius: F64(outer_radius) - lane_width,
+    lane_width,
   }
 }
 
@@ -36,6 +52,35 @@ fn Ground.position(self, dance: Dance, dancer: Dancer) -> Point {
   turn = F64(places.bearing(dance, dancer, dance.now)) / F64(places.circumference(dance))
   lanes_out = F64(places.reach(dance, dancer, dance.now)) / F64(full_reach)
   @point(turn, @middle_radius + lanes_out * @lane_width)
+}
+
+// Returns who is drawn in each cell. Dancers who are changing lanes can be less than a cell apart,
+// and then one is drawn in the nearest free cell. They're left out only if no neighbor is free.
+fn Ground.marks(self, dance: Dance) -> Map<Cell, Dancer> {
+  var marks = Map<Cell, Dancer>(), displaced = List<Dancer>()
+
+  // A ring that stands goes first, so that it isn't jostled.
+  for dancer in places.dancers(dance).sorted_by(dancer => not places.is_standing(dance, dancer)) {
+    cell = @position(dance, dancer).cell()
+    if marks.has(cell) { displaced.push(dancer) } else { marks[cell] = dancer }
+  }
+
+  for dancer in displaced {
+    point = @position(dance, dancer)
+    free = @cells_around(point.cell()).filter(cell => not marks.has(cell))
+    if free.min_by(cell => point.distance_squared(cell)) is some(cell) { marks[cell] = dancer }
+  }
+
+  marks
+}
+
+// Returns a cell and its neighbors, apart from the pole's and those that are off the ground.
+fn Ground.cells_around(self, middle: Cell) -> List<Cell> {
+  List
+    .filled_by(9, at => Cell { column: middle.column + at % 3 - 1, row: middle.row + at / 3 - 1 })
+    .filter(
+      cell => 0 <= cell.column < @columns and 0 <= cell.row < @rows and cell != @center.cell()
+    )
 }
 
 fn whole(coordinate: F64) -> Int { coordinate.floor().to_int() else panic("points are finite") }
@@ -70,28 +115,26 @@ fn Dots.draw(self, edit frame: Frame) {
 
 pub fn draw(edit frame: Frame, dance: Dance, wardrobe: Wardrobe, picked: Dancer) {
   ground = Ground.new(frame.columns, frame.rows)
-  dancers = places.inside_first(dance)
 
   // A dotted circle between the lanes shows who's inside and who's outside.
   var dots = Dots {}
-  path_dots = whole(ground.middle_radius) * 8
+  path_dots = whole(ground.middle_radius.round()) * 8
   for index in 0..path_dots {
     dots.add(ground.point(F64(index) / F64(path_dots), ground.middle_radius), ink.lit(grass, 100))
   }
 
-  for dancer in dancers {
+  for dancer in places.inside_first(dance) {
     color = ink.lit(wardrobe.dye(dancer).rgb(), 85)
     dots.add_line(ground.center, ground.position(dance, dancer), color)
   }
 
   dots.draw(edit frame)
-  put(edit frame, ground.center, "✿", Style { color: ink.lit(garland, 100), bold: true })
-  for dancer in dancers {
-    style = ink.mark_style(wardrobe, dancer, picked)
-    put(edit frame, ground.position(dance, dancer), ink.mark(dancer.ring), style)
+  put(edit frame, ground.center.cell(), "✿", Style { color: ink.lit(garland, 100), bold: true })
+  for cell, dancer in ground.marks(dance) {
+    put(edit frame, cell, ink.mark(dancer.ring), ink.mark_style(wardrobe, dancer, picked))
   }
 }
 
-fn put(edit frame: Frame, point: Point, glyph: Str, style: Style) {
-  frame.put(whole(point.x), whole(point.y), glyph, style)
+fn put(edit frame: Frame, cell: Cell, glyph: Str, style: Style) {
+  frame.put(cell.column, cell.row, glyph, style)
 }

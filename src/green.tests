@@ -1,6 +1,7 @@
-import ./dance as history
+import ./dance as history { ticks_per_beat }
 import ./figures { Figure }
 
+// The size of this picture on a screen of 80 by 24.
 const columns = 30
 const rows = 15
 
@@ -41,4 +42,62 @@ test "at a pass, every dancer is in sight, and the outside ring is drawn farther
   (outer, inner) = if figure.outside(beat, 0) is :rose { (roses, thorns) } else { (thorns, roses) }
   expect roses.size == 6 and thorns.size == 6
   expect outer.all(far => inner.all(near => far > near))
+}
+
+// The sizes of this picture on screens of 60 by 20 and 80 by 24, with the numbers of pairs that
+// README.md promises there.
+const roomy_dances: List<(Size, Size, Size)> = List.filled_by(16, index => (22, 10, index + 1))
+  + List.filled_by(24, index => (30, 15, index + 1))
+
+test "at every tick, each dancer has a cell of their own, at or beside where they are" {
+  (across, down, pairs) = each(roomy_dances)
+  ground = Ground.new(across, down)
+  var dance = Dance.new(pairs)
+  for figure in history.every_change() {
+    for _ in 0..ticks_per_beat {
+      dance.step_forward(figure)
+      marks = ground.marks(dance)
+      expect marks.size == 2 * pairs and Set.of(marks.values()).size == 2 * pairs
+      for cell, dancer in marks {
+        own = ground.position(dance, dancer).cell()
+        expect (cell.column - own.column).abs() <= 1 and (cell.row - own.row).abs() <= 1
+        expect 0 <= cell.column < across and 0 <= cell.row < down and cell != ground.center.cell()
+      }
+    }
+  }
+}
+
+test "of two who pass, the outside dancer is drawn farther from the pole, in every figure" {
+  pairs = each(1..=24)
+  ground = Ground.new(columns, rows)
+  var dance = Dance.new(pairs), passes = 0
+  for figure in history.every_change() {
+    for _ in 0..places.half_beat { dance.step_forward(figure) }
+    marks = ground.marks(dance)
+    for outer_cell, outer in marks {
+      for inner_cell, inner in marks {
+        if places.bearing(dance, outer, dance.now) == places.bearing(dance, inner, dance.now)
+            and places.reach(dance, outer, dance.now) > places.reach(dance, inner, dance.now) {
+          pole = ground.center
+          expect pole.distance_squared(outer_cell) > pole.distance_squared(inner_cell)
+          passes += 1
+        }
+      }
+    }
+
+    for _ in 0..places.half_beat { dance.step_forward(figure) }
+  }
+
+  expect passes == pairs * dance.beats.size
+}
+
+test "a ring that stands isn't jostled by the other" {
+  (figure, mark) = each((Figure.roses_stand, '●'), (Figure.thorns_stand, '◆'))
+  var dance = Dance.new(each(4, 8, 13, 24))
+  dance.step_forward(figure)
+  homes = offsets(dance, mark)
+  for _ in 0..2 * ticks_per_beat {
+    dance.step_forward(figure)
+    expect offsets(dance, mark) == homes
+  }
 }

@@ -37,6 +37,12 @@ pub fn dancer_at(index: Size) -> Dancer {
   Dancer { ring: if index % 2 == 0 { :rose } else { :thorn }, number: index / 2 }
 }
 
+// Returns whether this dancer's ring stands in the latest beat.
+pub fn is_standing(dance: Dance, dancer: Dancer) -> Bool {
+  beat = dance.beats.last() else return false
+  beat.figure.standing == some(dancer.ring)
+}
+
 pub fn circumference(dance: Dance) -> Int { dance.pairs * spacing }
 
 // Returns the bearing of a ring's first dancer, which goes on counting past a whole lap.

@@ -71,6 +71,37 @@ fn picture(screen: Frame) -> List<List<Run>> {
   screen.runs().map(runs => runs.filter(run => run.style.color is :rgb(_, _, _)))
 }
 
+// Counts the dancers in the view from above, whose marks are the colored ones left of the pole.
+fn dancers_in_sight(screen: Frame) -> Int {
+  var count = 0
+  for runs in screen.runs() {
+    var column = 0
+    for run in runs {
+      if column < screen.columns * side_percent / 100 and run.style.color is :rgb(_, _, _) {
+        count += run.text.count("●") + run.text.count("◆")
+      }
+
+      column += run.text.char_count()
+    }
+  }
+
+  count
+}
+
+test "no dancer drops out of sight as they pass" {
+  (size, pairs, figure_key) = each(
+    ((80, 24), 4, "3"),
+    ((80, 24), 8, "3"),
+    ((80, 24), 12, "1"),
+    ((80, 24), 24, "6"),
+    ((60, 20), 16, "4"),
+  )
+  var player = Player.new(size)
+  _ = player.play("-----" + "+".repeat(pairs - 1) + "\x1b[B\x1b[B{figure_key} ")
+  for _ in 0..96 { expect dancers_in_sight(player.play("", 1)) == 2 * pairs }
+  expect player.state.dance.now == 96
+}
+
 test "it draws at any size, with few dancers or many" {
   var player = Player.new((each(0, 1, 7, 40, 131), each(0, 1, 4, 41)))
   _ = player.play(each("-----", "+".repeat(60)))
