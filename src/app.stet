@@ -83,7 +83,56 @@ fn App.reason_to_refuse(self, action: Action) -> Refusal? {
 pub fn App.act(edit self, action: Action) {
   // **What's woven stays woven,** and nobody joins or leaves in the middle of a dance.
   claim if old @dance.now > 0 and action != :new_dance { @dance == old @dance }
-  claim if old @dance.now == 0 and action == :add_pair { @dance.pairs == old @dance.pairs + 1 }
+  claim if old @dance.now == 0 or action == :new_dance { @dance.now == 0 }
+
+  // The rest say what becomes of each field, so an action does its job and nothing else.
+  claim @dance.pairs == match action {
+    :add_pair if old @dance.now == 0 => old @dance.pairs + 1
+    :remove_pair if old @dance.now == 0 => max(old @dance.pairs - 1, 1)
+    else => old @dance.pairs
+  }
+
+  claim @refusal == match action {
+    :turn_around if old @dance.now == 0 => some(Refusal.nothing_woven)
+    :add_pair | :remove_pair if old @dance.now > 0 => some(Refusal.dance_has_begun)
+    :remove_pair if old @dance.pairs == 1 => some(Refusal.last_pair)
+    else => none
+  }
+
+  claim match action {
+    :start_or_pause => @motion == if old @motion is :dancing { :resting } else { :dancing }
+    :one_beat => @motion is :to_end_of_beat
+    :new_dance => @motion is :resting
+    else => @motion == old @motion
+  }
+
+  claim @is_unwinding == match action {
+    :turn_around => old @dance.now > 0 and not old @is_unwinding
+    :new_dance => false
+    else => old @is_unwinding
+  }
+
+  claim match action {
+    :faster => is_next_faster(@pace, old @pace) or (@pace == old @pace and @pace is :whirling)
+    :slower => is_next_faster(old @pace, @pace) or (@pace == old @pace and @pace is :stately)
+    else => @pace == old @pace
+  }
+
+  claim @called == if action is :call(figure) { figure } else { old @called }
+  claim (@texture != old @texture) == (action is :switch_texture)
+  claim match action {
+    :pick(way) => @picked == neighbor(@dance, old @picked, way) and @picked != old @picked
+    :remove_pair if old @picked.number == @dance.pairs => @picked
+      == Dancer { ..old @picked, number: @dance.pairs - 1 }
+    else => @picked == old @picked
+  }
+
+  claim match action {
+    :recolor(way) => dyes.is_recolored(old @wardrobe, @wardrobe, @picked, way.step)
+    :recolor_ring => dyes.is_spread(old @wardrobe, @wardrobe, @picked, @dance.pairs)
+    :next_palette => dyes.is_next_palette(old @wardrobe, @wardrobe)
+    else => identical(@wardrobe, old @wardrobe)
+  }
 
   @refusal = @reason_to_refuse(action)
   if @refusal is not none { return }
@@ -112,9 +161,15 @@ pub fn App.act(edit self, action: Action) {
   }
 }
 
+spec fn is_next_faster(fast: Pace, slow: Pace) -> Bool {
+  slow.ticks_per_frame < fast.ticks_per_frame and every other: Pace {
+    not (slow.ticks_per_frame < other.ticks_per_frame < fast.ticks_per_frame)
+  }
+}
+
 // Returns the next dancer to the left or right on the unrolled pole, as they stand now.
 fn neighbor(dance: Dance, dancer: Dancer, way: Way) -> Dancer {
-  claim result.number < dance.pairs
+  claim result.number < dance.pairs and result != dancer
 
   in_line = places.dancers(dance).sorted_by(other => places.bearing(dance, other, dance.now))
   index = in_line.find(dancer) else panic("the picked dancer is in the dance")

@@ -85,6 +85,30 @@ test "picking goes by where the dancers stand now, and visits each of them" {
   expect visited == ["thorn 1", "rose 1", "thorn 0", "rose 0"]
 }
 
+test "the arrows pick the next ribbon along, at any moment of a dance" (steps: List<(Action, u8)>) {
+  var app = App.new()
+  for (action, frames) in steps {
+    app.act(action)
+    app.wait(frames % 20)
+  }
+
+  from = app.picked
+  app.act(:pick(:next))
+  gap = bearing_between(app.dance, from, app.picked)
+  for other in places.dancers(app.dance) {
+    expect not (0 < bearing_between(app.dance, from, other) < gap)
+  }
+
+  app.act(:pick(:previous))
+  expect app.picked == from
+}
+
+fn bearing_between(dance: Dance, from: Dancer, to: Dancer) -> Int {
+  (places.bearing(dance, to, dance.now) - places.bearing(dance, from, dance.now)).floor_mod(
+    places.circumference(dance)
+  )
+}
+
 test "a dye can be given to a whole ring" {
   var app = App { dance: Dance.new(2) }
   app.act(:recolor_ring)

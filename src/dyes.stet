@@ -53,16 +53,42 @@ fn Wardrobe.set_dye(edit self, dancer: Dancer, dye: Dye) { @recolored[dancer] = 
 
 // Gives a ribbon the dye that's this many steps on from its own.
 pub fn Wardrobe.recolor(edit self, dancer: Dancer, steps: Int) {
+  claim is_recolored(old self, self, dancer, steps)
+
   @set_dye(dancer, Dye.all[(Int(@dye(dancer)) + steps).floor_mod(Dye.all.size)])
 }
 
 // Gives the whole of a dancer's ring that dancer's dye.
 pub fn Wardrobe.spread_dye(edit self, dancer: Dancer, pairs: Size) {
+  claim is_spread(old self, self, dancer, pairs)
+
   dye = @dye(dancer)
   for number in 0..pairs { @set_dye(Dancer { ring: dancer.ring, number }, dye) }
 }
 
 // A new palette recolors every ribbon, including those that were chosen by hand.
 pub fn Wardrobe.next_palette(edit self) {
+  claim is_next_palette(old self, self)
+
   self = Wardrobe { palette: Palette.all[(Int(@palette) + 1) % Palette.all.size] }
+}
+
+// Only this dancer's dye has changed, and it's this many steps on.
+pub spec fn is_recolored(before: Wardrobe, after: Wardrobe, dancer: Dancer, steps: Int) -> Bool {
+  after.palette == before.palette
+    and Int(after.dye(dancer)) == (Int(before.dye(dancer)) + steps).floor_mod(Dye.all.size)
+    and every other: Dancer { other == dancer or after.dye(other) == before.dye(other) }
+}
+
+// All of this dancer's ring have the dancer's dye, and nobody else's has changed.
+pub spec fn is_spread(before: Wardrobe, after: Wardrobe, dancer: Dancer, pairs: Int) -> Bool {
+  after.palette == before.palette and every other: Dancer {
+    is_in_ring = other.ring == dancer.ring and other.number < pairs
+    after.dye(other) == before.dye(if is_in_ring { dancer } else { other })
+  }
+}
+
+// The palette is the next one, and no dye is left from before.
+pub spec fn is_next_palette(before: Wardrobe, after: Wardrobe) -> Bool {
+  Int(after.palette) == (Int(before.palette) + 1) % Palette.all.size and after.recolored.is_empty()
 }

@@ -46,6 +46,42 @@ test "a refusal is explained until the next action" {
   expect not player.play("2").text().contains("Pairs change")
 }
 
+// The keys as README.md lists them. What each action does is claimed in app.stet.
+const listed_keys: List<(Text, Action)> = [
+  (" ", :start_or_pause),
+  ("r", :turn_around),
+  (".", :one_beat),
+  ("\x1b[A", :faster),
+  ("\x1b[B", :slower),
+  ("+", :add_pair),
+  ("-", :remove_pair),
+  ("n", :new_dance),
+  ("1", :call(:over_one)),
+  ("2", :call(:over_two)),
+  ("3", :call(:roses_stand)),
+  ("4", :call(:thorns_stand)),
+  ("5", :call(:over_three)),
+  ("6", :call(:basket)),
+  ("7", :call(:barbers_pole)),
+  ("\x1b[D", :pick(:previous)),
+  ("\x1b[C", :pick(:next)),
+  ("c", :recolor(:next)),
+  ("C", :recolor(:previous)),
+  ("a", :recolor_ring),
+  ("p", :next_palette),
+  ("t", :switch_texture),
+]
+
+test "each key does what it's listed for, before a dance and during one" {
+  (key, action) = each(listed_keys)
+  var player = Player.new()
+  _ = player.play(each("", "2 "), 3)
+  var expected = copy player.state
+  expected.act(action)
+  _ = player.play(key)
+  expect player.state == expected
+}
+
 test "a digit with no figure does nothing" {
   var player = Player.new()
   _ = player.play(each("0", "8", "9"))
