@@ -1,5 +1,5 @@
 // What the user can do to a dance. This module knows nothing about keys or the screen.
-import ./dance { Dance }
+import ./dance { Dance, ticks_per_beat }
 import ./dyes { Wardrobe }
 import ./figures { Figure }
 import ./places { Dancer }
@@ -186,10 +186,49 @@ pub fn App.advance(edit self) {
     @dance.now >= old @dance.now and (old @dance.beats).is_prefix_of(@dance.beats)
   }
 
+  // The dancers go as far as they're due to, and each beat that they begin is of the called figure.
+  claim @dance.now == old @dance.now + ticks_due(old self) * if old @is_unwinding { -1 } else { 1 }
+  claim every index in (old @dance.beats).size..@dance.beats.size {
+    @dance.beats[index].figure == @called
+  }
+
+  // They stop by themselves at the bare pole, or at the end of a single beat, and nowhere else.
+  claim @is_unwinding == (old @is_unwinding and @dance.now > 0)
+  claim if @dance.now == 0 or (old @motion is :to_end_of_beat and @dance.is_between_beats()) {
+    @motion is :resting
+  } else {
+    @motion == old @motion
+  }
+
+  claim identical(self, App {
+    ..old self,
+    dance: @dance,
+    motion: @motion,
+    is_unwinding: @is_unwinding,
+  })
+
   for _ in 0..@pace.ticks_per_frame {
     if @motion is :resting { return }
     @step()
   }
+}
+
+// Returns how many ticks the next frame should dance or unwind.
+pub spec fn ticks_due(app: App) -> Int {
+  now = app.dance.now
+  left_in_beat = if app.is_unwinding {
+    (now - 1).floor_mod(ticks_per_beat) + 1
+  } else {
+    ticks_per_beat - now % ticks_per_beat
+  }
+
+  wanted = match app.motion {
+    :resting => 0
+    :to_end_of_beat => min(app.pace.ticks_per_frame, left_in_beat)
+    :dancing => app.pace.ticks_per_frame
+  }
+
+  if app.is_unwinding { min(wanted, now) } else { wanted }
 }
 
 fn App.step(edit self) {

@@ -30,6 +30,11 @@ pub fn Dance.has_begun(self) -> Bool { @now > 0 }
 
 pub fn Dance.is_between_beats(self) -> Bool { @now % ticks_per_beat == 0 }
 
+// Returns whether this is the earlier dance, with or without more danced after it.
+pub spec fn Dance.continues(self, earlier: Dance) -> Bool {
+  @pairs == earlier.pairs and @now >= earlier.now and earlier.beats.is_prefix_of(@beats)
+}
+
 // Dances one tick. A beat that's under way keeps its figure, so `called` waits for the next one.
 pub fn Dance.step_forward(edit self, called: Figure) {
   claim @now == old @now + 1 and @pairs == old @pairs
