@@ -1,6 +1,7 @@
 # Notes
 
 ## Open questions
+- May a ring that's called to stand first step into line? It stops going around at once, but a ring that was weaving is then in the inside or outside lane, and takes half a beat to step to the middle one. The other ring needs a lane on each side of it, and nobody may jump, so rule 6 is taken to allow that one step.
 - SPEC.md doesn't say what is danced when the dancers go forward again after unwinding. Here it's the figure that was called last, and not a replay of what was unwound.
 - "Before a dance" is taken to mean whenever nothing is woven, so pairs can also join after a dance has been unwound to its start.
 

@@ -25,3 +25,27 @@ pub proof fn neighbors_a_lap_on(at: Int, lap: Int) {
   claim (at + lap + 1).floor_mod(lap) == (at + 1).floor_mod(lap)
   claim (at + lap - 1).floor_mod(lap) == (at - 1).floor_mod(lap)
 }
+
+// Counting dancers around their ring comes to the same bearing as counting on past a lap.
+pub proof fn counting_around(from: Int, count: Int, dancers: Int, apart: Int) {
+  require dancers > 0, apart > 0
+
+  claim (from + count.floor_mod(dancers) * apart).floor_mod(dancers * apart)
+    == (from + count * apart).floor_mod(dancers * apart)
+
+  prove count == count.floor_mod(dancers) + count.floor_div(dancers) * dancers
+
+  whole_laps_are_ignored(
+    from + count.floor_mod(dancers) * apart,
+    count.floor_div(dancers),
+    dancers * apart,
+  )
+}
+
+pub proof fn even_lap_keeps_parity(at: Int, lap: Int) {
+  require lap > 0, lap % 2 == 0
+
+  claim at.floor_mod(lap) % 2 == at.floor_mod(2)
+
+  prove at == at.floor_mod(lap) + 2 * (at.floor_div(lap) * (lap / 2))
+}

@@ -2,7 +2,7 @@ import ./dance as history
 import ./figures { Figure }
 
 // Watches the dancers, and returns this one's passes, with O for outside and u for inside.
-fn watched_passes(dance: Dance, dancer: Dancer) -> Text {
+pub fn watched_passes(dance: Dance, dancer: Dancer) -> Text {
   var passes = ""
   for tick in 0..=dance.now {
     for other in dancers(dance) {
@@ -15,7 +15,7 @@ fn watched_passes(dance: Dance, dancer: Dancer) -> Text {
   passes
 }
 
-table expected_passes(figure: Figure, ring: Ring) -> Str {
+pub table expected_passes(figure: Figure, ring: Ring) -> Str {
   :over_one or :roses_stand or :thorns_stand | :rose  => "OuOuOuOu"
   :over_one or :roses_stand or :thorns_stand | :thorn => "uOuOuOuO"
   :over_two or :basket                       | :rose  => "OOuuOOuu"
