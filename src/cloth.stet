@@ -5,6 +5,7 @@ import ./dance { Dance, ticks_per_beat }
 import ./figures { Ring }
 import ./laps
 import ./places { Dancer, bearing, circumference, place, reach, spacing }
+import ./rhythms { goes_over, meeting, partner }
 
 // Woven ribbons lie flat and nearly touch. Loose ones twist, and look narrower.
 pub const woven_half_width = 39
@@ -38,10 +39,14 @@ fn passed_outside(dance: Dance, ribbon: Closest, other: Closest) -> Bool? {
   places.lane(dance, ribbon.dancer(dance), beat) > places.lane(dance, other.dancer(dance), beat)
 }
 
+pub fn half_width_at(dance: Dance, depth: Size) -> Int {
+  max(woven_half_width - max(depth - dance.now, 0), loose_half_width)
+}
+
 // Returns the outermost ribbon at a point, or none where the bare pole shows.
 pub fn strand_at(dance: Dance, depth: Size, at: Int) -> Strand? {
   tick = min(depth, dance.now)
-  half_width = max(woven_half_width - (depth - tick), loose_half_width)
+  half_width = half_width_at(dance, depth)
   rose = closest(dance, :rose, tick, at)
   thorn = closest(dance, :thorn, tick, at)
   has_rose = -half_width <= rose.across < half_width
@@ -83,6 +88,41 @@ pub proof fn outside_is_on_top(dance: Dance, outer: Dancer, inner: Dancer, tick:
   closest_is_own(dance, inner, tick)
 }
 
+// That holds all across the crossing, wherever those two ribbons both lie.
+pub proof fn outside_is_on_top_all_across(
+  dance: Dance,
+  outer: Dancer,
+  inner: Dancer,
+  met: Size,
+  depth: Size,
+  at: Int,
+) {
+  require met <= dance.now, outer.number < dance.pairs, inner.number < dance.pairs
+  require bearing(dance, outer, met) == bearing(dance, inner, met)
+  require reach(dance, outer, met) > reach(dance, inner, met)
+  require lies_over(dance, outer, met, depth, at), lies_over(dance, inner, met, depth, at)
+
+  claim strand_at(dance, depth, at)?.dancer == some(outer)
+
+  outside_is_on_top(dance, outer, inner, met)
+  places.how_dancers_meet(dance, outer, inner, met)
+  closest_is_own(dance, outer, met)
+  closest_is_own(dance, inner, met)
+  spec tick = min(depth, dance.now)
+  spec there = bearing(dance, outer, met)
+  prove closest(dance, outer.ring, tick, at).count == closest(dance, outer.ring, met, there).count
+  prove closest(dance, inner.ring, tick, at).count == closest(dance, inner.ring, met, there).count
+}
+
+// Follows a dancer's ribbon up or down to `depth` from where they were at `from`, and returns
+// whether it lies over the bearing `at` there.
+pub spec fn lies_over(dance: Dance, dancer: Dancer, from: Size, depth: Size, at: Int) -> Bool {
+  if from > dance.now { return false }
+  moved = places.leader_bearing(dance, dancer.ring, min(depth, dance.now))
+    - places.leader_bearing(dance, dancer.ring, from)
+  (at - bearing(dance, dancer, from) - moved).abs() < half_width_at(dance, depth)
+}
+
 // **No ribbon breaks.** All along a dancer's path, the cloth shows the middle of their ribbon,
 // unless one from the other ring lies over it.
 pub proof fn ribbon_follows_dancer(dance: Dance, dancer: Dancer, tick: Size) {
@@ -94,6 +134,46 @@ pub proof fn ribbon_follows_dancer(dance: Dance, dancer: Dancer, tick: Size) {
   closest_is_own(dance, dancer, tick)
 }
 
+// A ribbon is only ever hidden by that of the dancer who's passing outside it, and it comes out
+// again between any two crossings.
+pub proof fn ribbon_is_only_hidden_at_a_crossing(dance: Dance, dancer: Dancer, tick: Size) {
+  require tick <= dance.now, dancer.number < dance.pairs
+
+  spec beat = tick / ticks_per_beat
+  spec other = partner(dance, dancer, beat)
+  spec shown = strand_at(dance, tick, bearing(dance, dancer, tick))?.dancer
+
+  claim shown == some(dancer) or shown == some(other)
+  claim if (tick - meeting(beat)).abs() >= 20 { shown == some(dancer) }
+  claim if meeting(beat) <= dance.now and goes_over(dance, dancer, beat) { shown == some(dancer) }
+
+  // That holds for a pass that's still to come, too.
+  claim if shown != some(dancer) {
+    beat < dance.beats.size and places.lane(dance, other, beat) > places.lane(dance, dancer, beat)
+  }
+
+  closest_is_own(dance, dancer, tick)
+  closest_other_is_partner(dance, dancer, tick)
+  laps.moving_on(dancer.number + beat, -beat, dance.pairs)
+}
+
+// **What's woven stays woven.** However the dance goes on, the same ribbon stays on top wherever
+// two dancers have met, and above the last two beats no point of the cloth changes at all.
+pub proof fn woven_cloth_stays(earlier: Dance, later: Dance, depth: Size, at: Int) {
+  require later.continues(earlier), depth <= earlier.now
+
+  claim if depth % ticks_per_beat == places.half_beat {
+    strand_at(later, depth, at)?.dancer == strand_at(earlier, depth, at)?.dancer
+  }
+
+  claim if depth + 2 * ticks_per_beat <= earlier.now {
+    strand_at(later, depth, at) == strand_at(earlier, depth, at)
+  }
+
+  prove closest(later, :rose, depth, at) == closest(earlier, :rose, depth, at)
+  prove closest(later, :thorn, depth, at) == closest(earlier, :thorn, depth, at)
+}
+
 // The cloth has no seam: what would come next beyond one edge is what lies at the other.
 pub proof fn edges_join(dance: Dance, depth: Size, at: Int, a_lap_on: Int) {
   require a_lap_on == at + dance.pairs * spacing
@@ -102,6 +182,8 @@ pub proof fn edges_join(dance: Dance, depth: Size, at: Int, a_lap_on: Int) {
 
   // A lap on, every count is greater by `pairs`, and so names the same dancer and the same pass.
   spec tick = min(depth, dance.now)
+  closest_a_lap_on(dance, :rose, tick, at, a_lap_on)
+  closest_a_lap_on(dance, :thorn, tick, at, a_lap_on)
   laps.neighbors_a_lap_on(closest_count(dance, :rose, tick, at), dance.pairs)
   laps.neighbors_a_lap_on(closest_count(dance, :thorn, tick, at), dance.pairs)
 }
@@ -116,4 +198,34 @@ proof fn closest_is_own(dance: Dance, dancer: Dancer, tick: Size) {
 
   claim closest(dance, dancer.ring, tick, bearing(dance, dancer, tick)).across == 0
   claim closest(dance, dancer.ring, tick, bearing(dance, dancer, tick)).dancer(dance) == dancer
+}
+
+proof fn closest_other_is_partner(dance: Dance, dancer: Dancer, tick: Size) {
+  require tick <= dance.now, dancer.number < dance.pairs
+
+  spec beat = tick / ticks_per_beat
+  spec step = if dancer.ring is :rose { beat } else { -beat }
+  spec other = partner(dance, dancer, beat)
+  claim if bearing(dance, dancer, tick) returns at {
+    own = closest(dance, dancer.ring, tick, at)
+    near = closest(dance, other.ring, tick, at)
+    near.across.abs() == 2 * (tick - meeting(beat)).abs()
+      and (tick % ticks_per_beat == 0
+        or (near.count == own.count + step and near.dancer(dance) == other))
+  }
+
+  closest_is_own(dance, dancer, tick)
+  laps.moving_on(
+    closest_count(dance, dancer.ring, tick, bearing(dance, dancer, tick)),
+    step,
+    dance.pairs,
+  )
+}
+
+proof fn closest_a_lap_on(dance: Dance, ring: Ring, tick: Size, at: Int, a_lap_on: Int) {
+  require tick <= dance.now, a_lap_on == at + dance.pairs * spacing
+
+  claim closest(dance, ring, tick, a_lap_on).count
+    == closest(dance, ring, tick, at).count + dance.pairs
+  claim closest(dance, ring, tick, a_lap_on).across == closest(dance, ring, tick, at).across
 }

@@ -17,7 +17,7 @@ pub spec fn partner(dance: Dance, dancer: Dancer, beat: Int) -> Dancer {
 }
 
 // Returns whether a dancer was farther from the pole than the one they passed in this beat.
-spec fn goes_over(dance: Dance, dancer: Dancer, beat: Int) -> Bool {
+pub spec fn goes_over(dance: Dance, dancer: Dancer, beat: Int) -> Bool {
   tick = meeting(beat)
   0 <= tick <= dance.now
     and reach(dance, dancer, tick) > reach(dance, partner(dance, dancer, beat), tick)
