@@ -18,6 +18,7 @@ const down_left = "\u{2571}"
 // The part of the pole that's on the screen. It starts at the column `left`, and `top` is how many
 // half-rows have scrolled away.
 data Window { left: Int, columns: Size, circumference: Int, beat_height: Int, top: Int }
+  where beat_height >= 2 and top >= 0
 
 // Returns whether there are more ribbons than columns, so that some can't be seen.
 fn is_crowded(dance: Dance, room: Size) -> Bool { 2 * dance.pairs > room }
@@ -44,6 +45,11 @@ fn Window.depth(self, half_row: Size) -> Size {
   (2 * (@top + half_row) + 1) * ticks_per_beat / (2 * @beat_height)
 }
 
+// Returns the ribbon that half of a cell shows. Satin draws both halves, and threads the upper.
+fn Window.strand(self, dance: Dance, column: Size, half_row: Size) -> Strand? {
+  cloth.strand_at(dance, @depth(half_row), @bearing(column))
+}
+
 // Fills the frame with the pole, and with the dancers who hold the ribbons' ends in its last row.
 pub fn draw(edit frame: Frame, dance: Dance, wardrobe: Wardrobe, picked: Dancer, texture: Texture) {
   if frame.rows == 0 { return }
@@ -51,15 +57,14 @@ pub fn draw(edit frame: Frame, dance: Dance, wardrobe: Wardrobe, picked: Dancer,
   window = Window.new(dance, frame.columns, rows)
   for row in 0..rows {
     for column in 0..window.columns {
-      (upper, lower, at) =
-        (window.depth(2 * row), window.depth(2 * row + 1), window.bearing(column))
+      upper = window.strand(dance, column, 2 * row)
       (glyph, style) = match texture {
-        :threads => thread_cell(dance, wardrobe, upper, at)
+        :threads => thread_cell(dance, wardrobe, upper, window.depth(2 * row))
         :satin => (
           "▀",
           Style {
-            color: satin_color(dance, wardrobe, upper, at),
-            background: satin_color(dance, wardrobe, lower, at),
+            color: satin_color(wardrobe, upper),
+            background: satin_color(wardrobe, window.strand(dance, column, 2 * row + 1)),
           },
         )
       }
@@ -79,14 +84,13 @@ pub fn draw(edit frame: Frame, dance: Dance, wardrobe: Wardrobe, picked: Dancer,
   }
 }
 
-fn satin_color(dance: Dance, wardrobe: Wardrobe, depth: Size, at: Int) -> Color {
-  strand = cloth.strand_at(dance, depth, at) else return ink.lit(wood, 100)
+fn satin_color(wardrobe: Wardrobe, shown: Strand?) -> Color {
+  strand = shown else return ink.lit(wood, 100)
   ink.lit(wardrobe.dye(strand.dancer).rgb(), light_on(strand))
 }
 
-fn thread_cell(dance: Dance, wardrobe: Wardrobe, depth: Size, at: Int) -> (Str, Style) {
-  strand =
-    cloth.strand_at(dance, depth, at) else return (" ", Style { background: ink.lit(wood, 100) })
+fn thread_cell(dance: Dance, wardrobe: Wardrobe, shown: Strand?, depth: Size) -> (Str, Style) {
+  strand = shown else return (" ", Style { background: ink.lit(wood, 100) })
   rgb = wardrobe.dye(strand.dancer).rgb()
   light = light_on(strand)
   style = Style { color: ink.lit(rgb, light), background: ink.lit(rgb, light * 2 / 5) }
@@ -104,4 +108,59 @@ fn grain(dance: Dance, strand: Strand, depth: Size) -> Str {
 // Returns a percentage. A ribbon is brightest down its middle, and in shadow where it dives under.
 fn light_on(strand: Strand) -> Int {
   105 - 12 * strand.across.pow(2) / place.pow(2) - 45 * strand.dip.pow(2) / place.pow(2)
+}
+
+// The pole fits in the room, and fills most of it.
+pub proof fn window_fits(dance: Dance, room: Size, rows: Size) {
+  require room > 0
+
+  spec window = Window.new(dance, room, rows)
+  claim 0 <= window.left and window.left + window.columns <= room and 2 * window.columns > room
+}
+
+// **The columns cover exactly one lap.** They go around the pole in steps that are as even as whole
+// bearings allow, and the step from the last column to the first is like any other.
+pub proof fn columns_cover_one_lap(dance: Dance, room: Size, rows: Size, column: Size) {
+  spec window = Window.new(dance, room, rows)
+
+  require column < window.columns
+
+  spec lap = places.circumference(dance)
+  spec next = if column + 1 < window.columns {
+    window.bearing(column + 1)
+  } else {
+    lap + window.bearing(0)
+  }
+
+  spec step = next - window.bearing(column)
+
+  claim 0 <= window.bearing(column) < lap
+  claim (step * window.columns - lap).abs() < window.columns
+}
+
+// What would be drawn beyond one edge of the screen's pole is what's drawn at the other.
+pub proof fn drawn_edges_join(
+  dance: Dance,
+  room: Size,
+  rows: Size,
+  column: Size,
+  a_lap_on: Size,
+  half_row: Size,
+) {
+  spec window = Window.new(dance, room, rows)
+
+  require window.columns > 0, a_lap_on == column + window.columns
+
+  claim if window.strand(dance, a_lap_on, half_row) returns beyond {
+    if window.strand(dance, column, half_row) returns within { beyond == within }
+  }
+
+  if window.depth(half_row) returns depth {
+    if window.bearing(column) returns at {
+      if window.bearing(a_lap_on) returns further {
+        prove further == at + window.circumference
+        cloth.edges_join(dance, depth, at, further)
+      }
+    }
+  }
 }

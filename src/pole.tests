@@ -1,4 +1,4 @@
-import ./dance as history
+import ./dance as history { Pairs }
 import ./figures { Figure }
 
 fn drawn(dance: Dance, size: (Int, Int), texture: Texture) -> Frame {
@@ -88,5 +88,63 @@ test "every ribbon hangs in sight if there's a column for each, and otherwise it
       .filled_by(window.columns, column => window.bearing(column))
       .filter_map(at => cloth.strand_at(Dance.new(pairs), window.depth(39), at)?.dancer)
     expect Set.of(seen).size == 2 * pairs
+  }
+}
+
+// From a sliver to a wide screen, with rooms that do and don't divide among the pairs.
+const sizes: List<(Int, Int)> = [(13, 5), (31, 8), (48, 20), (53, 11), (97, 30)]
+
+// Every figure in turn, which is long enough to scroll at most sizes.
+fn medley(pairs: Pairs, ticks: Size) -> Dance {
+  var dance = Dance.new(pairs)
+  for tick in 0..ticks { dance.step_forward(Figure.all[tick / 100 % Figure.all.size]) }
+  dance
+}
+
+// Returns the character and the style in each cell of each row.
+fn cells(frame: Frame) -> List<List<(Char, Style)>> {
+  frame.runs()
+    .map(runs => runs.flat_map(run => run.text.char_list().map(char => (char, run.style))))
+}
+
+fn is_shade_of(color: Color, dancer: Dancer) -> Bool {
+  rgb = Wardrobe.new().dye(dancer).rgb()
+  for light in reverse 48..=105 {
+    if color == ink.lit(rgb, light) { return true }
+  }
+
+  false
+}
+
+test "the painted columns show exactly one lap of the cloth, however many pairs there are" {
+  (size, texture) = (each(sizes), each(Texture.all))
+  dance = medley(each(1, 2, 5, 7, 12, 24, 25, 60), each(130, 1001))
+  window = Window.new(dance, size.0, size.1 - 1)
+  for row, line in cells(drawn(dance, size, texture))[..size.1 - 1] {
+    // The pole's width is read from the picture, so that a lost or a repeated column shows.
+    painted = line.filter(((_, style)) => style.background is not :usual)
+    expect painted.size > size.0 / 2 and line.size == (size.0 - painted.size) / 2 + painted.size
+    depth = (4 * row + 2 * window.top + 1) * ticks_per_beat / (2 * window.beat_height)
+    for column, (char, style) in painted {
+      at = (2 * column + 1) * places.circumference(dance) / (2 * painted.size)
+      match cloth.strand_at(dance, depth, at) {
+        none => { expect style.color == ink.lit(wood, 100) or char == ' ' }
+        some(strand) => { expect is_shade_of(style.color, strand.dancer) }
+      }
+    }
+  }
+}
+
+test "the pattern repeats for each pair, and runs on from the right edge to the left" {
+  (size, pairs) = (each(sizes), each(1..=6))
+  var dance = Dance.new(pairs)
+  for figure in Figure.all.filter(figure => figure != :basket) {
+    for _ in 0..100 { dance.step_forward(figure) }
+    for line in cells(drawn(dance, size, :threads))[..size.1 - 1] {
+      threads = line.filter(((_, style)) => style.background is not :usual).map(((char, _)) => char)
+      expect threads.size > 0 and threads.size % pairs == 0
+      one_pair = threads.size / pairs
+      expect threads[one_pair..] + threads[..one_pair] == threads
+    }
   }
 }
