@@ -1,5 +1,5 @@
 import ./dance as history { Pairs }
-import ./figures { Figure }
+import ./figures { Figure, Ring }
 
 fn drawn(dance: Dance, size: (Int, Int), texture: Texture) -> Frame {
   var frame = Frame.new(size)
@@ -146,5 +146,83 @@ test "the pattern repeats for each pair, and runs on from the right edge to the 
       one_pair = threads.size / pairs
       expect threads[one_pair..] + threads[..one_pair] == threads
     }
+  }
+}
+
+// Returns the character for a woven ribbon, which is all that tells the rings apart without color.
+table thread_for(figure: Figure, ring: Ring) -> Str {
+  :roses_stand  | :rose  => "│"
+  :thorns_stand | :thorn => "│"
+  _             | :rose  => down_right
+  _             | :thorn => down_left
+}
+
+// Watches the dancers at one tick, and returns those who are passing outside another.
+fn passing_outside(dance: Dance, tick: Size) -> List<Dancer> {
+  dancers = places.dancers(dance)
+  dancers.filter(
+    outer => dancers.any(
+      inner => places.bearing(dance, inner, tick) == places.bearing(dance, outer, tick)
+        and places.reach(dance, inner, tick) < places.reach(dance, outer, tick)
+    )
+  )
+}
+
+// Checks the cell of each crossing that hasn't scrolled away, and returns how many there were.
+fn checked_crossings(dance: Dance, size: (Int, Int), texture: Texture) -> Int {
+  window = Window.new(dance, size.0, size.1 - 1)
+  screen = cells(drawn(dance, size, texture))
+  var crossings = 0
+  for tick in places.half_beat..=dance.now by ticks_per_beat {
+    half_row = tick * window.beat_height / ticks_per_beat - window.top
+    if half_row < 0 { continue }
+    for outer in passing_outside(dance, tick) {
+      column = places.bearing(dance, outer, tick) * window.columns / places.circumference(dance)
+      (char, style) = screen[half_row / 2][window.left + column]
+      is_lower = texture is :satin and half_row % 2 == 1
+      expect is_shade_of(if is_lower { style.background } else { style.color }, outer)
+
+      // A crossing that was made just now can be in the row where the ribbons come loose.
+      if texture is :threads and tick + places.half_beat <= dance.now {
+        expect "{char}" == thread_for(dance.beats[tick / ticks_per_beat].figure, outer.ring)
+      }
+
+      crossings += 1
+    }
+  }
+
+  crossings
+}
+
+test "each crossing shows the outside ribbon, in both textures, before and after the pole scrolls" {
+  (size, texture, pairs) = (each(sizes), each(Texture.all), each(1, 2, 3, 6))
+  var dance = Dance.new(pairs)
+  for figure in history.every_change() {
+    // This is out of step with the beat, so the picture is seen at every stage of a pass.
+    for _ in 0..ticks_per_beat + 1 { dance.step_forward(figure) }
+    expect checked_crossings(dance, size, texture) >= pairs
+  }
+
+  expect Window.new(dance, size.0, size.1 - 1).top > 0
+}
+
+test "each crossing shows the outside ribbon, down to one column for each ribbon" {
+  (pairs, columns_per_pair, rows) = (each(5, 24), each(2..=12), each(7, 10, 13, 16, 24))
+  size = (pairs * columns_per_pair + 1, rows)
+  texture = each(Texture.all)
+  for ticks in [300, 500, 700] {
+    expect checked_crossings(medley(pairs, ticks), size, texture) >= pairs
+  }
+}
+
+test "below the pole, the outside dancer of each pass is the one in sight" {
+  dance = medley(each(1, 5, 24), each(0..15) * ticks_per_beat + places.half_beat)
+  window = Window.new(dance, 48, 19)
+  marks = cells(drawn(dance, (48, 20), :satin))[19]
+  expect marks.count(((char, _)) => char != ' ') == dance.pairs
+  for outer in passing_outside(dance, dance.now) {
+    at = places.bearing(dance, outer, dance.now)
+    (char, style) = marks[window.left + at * window.columns / places.circumference(dance)]
+    expect "{char}" == ink.mark(outer.ring) and is_shade_of(style.color, outer)
   }
 }
