@@ -4,7 +4,9 @@ import ./cloth { Strand }
 import ./dance { Dance, ticks_per_beat }
 import ./dyes { Rgb, Wardrobe }
 import ./ink
-import ./places { Dancer, place }
+import ./places { Dancer, half_beat, place, spacing }
+
+part proofs/pole
 
 const wood = Rgb { red: 0x3a, green: 0x2a, blue: 0x20 }
 
@@ -161,6 +163,63 @@ pub proof fn drawn_edges_join(
         prove further == at + window.circumference
         cloth.edges_join(dance, depth, at, further)
       }
+    }
+  }
+}
+
+// **Outside is on top, on the screen.** If there's a column for each ribbon, the cell in which two
+// dancers met shows the ribbon of the one who was farther from the pole. That holds at any size, in
+// satin and in threads, however far the pole has scrolled.
+pub proof fn outside_is_drawn_on_top(
+  dance: Dance,
+  outer: Dancer,
+  inner: Dancer,
+  met: Size,
+  room: Size,
+  rows: Size,
+  column: Size,
+  half_row: Size,
+) {
+  require met <= dance.now, outer.number < dance.pairs, inner.number < dance.pairs
+  require places.bearing(dance, outer, met) == places.bearing(dance, inner, met)
+  require places.reach(dance, outer, met) > places.reach(dance, inner, met)
+  require room >= 2 * dance.pairs
+
+  spec window = Window.new(dance, room, rows)
+  spec met_in = met * window.beat_height / ticks_per_beat - window.top
+
+  require column == window.column(places.bearing(dance, outer, met))
+
+  // Satin draws that half of the cell, and threads draw the upper half.
+  require half_row == met_in or half_row == met_in - met_in % 2
+  require met_in >= 0
+
+  claim column < window.columns
+  claim if window.strand(dance, column, half_row) returns shown { shown?.dancer == some(outer) }
+
+  spec per_pair = room / dance.pairs
+  spec beat = met / ticks_per_beat
+  spec there = places.bearing(dance, outer, met)
+  places.how_dancers_meet(dance, outer, inner, met)
+  prove per_pair >= 2 and window.columns == per_pair * dance.pairs
+  prove window.beat_height == 2 or per_pair >= 5 by { low_beats_if_narrow(per_pair, dance.pairs) }
+  prove window.top % 2 == 0
+  one_pair_is_like_all(there, column, per_pair, dance.pairs)
+  column_is_close(there, per_pair)
+  half_row_is_close(met, window.beat_height, window.top + half_row)
+  if dance.beats[beat].figure.standing is not none {
+    met_at_a_standing_place(dance, outer, inner, met)
+  }
+
+  if window.depth(half_row) returns depth {
+    if window.bearing(column) returns at {
+      prove at == column_middle(there * per_pair / spacing, per_pair)
+      spec moved = (depth - met).abs()
+        * if dance.beats[beat].figure.standing is none { 1 } else { 2 }
+      prove (depth - met).abs() <= 16 and (at - there).abs() + moved < cloth.woven_half_width
+      lies_near_the_meeting(dance, outer, met, depth, at)
+      lies_near_the_meeting(dance, inner, met, depth, at)
+      cloth.outside_is_on_top_all_across(dance, outer, inner, met, depth, at)
     }
   }
 }
