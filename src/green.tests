@@ -1,5 +1,6 @@
 import ./dance as history { ticks_per_beat }
 import ./figures { Figure }
+import ./pole
 
 // The size of this picture on a screen of 80 by 24.
 const columns = 30
@@ -99,5 +100,23 @@ test "a ring that stands isn't jostled by the other" {
   for _ in 0..2 * ticks_per_beat {
     dance.step_forward(figure)
     expect offsets(dance, mark) == homes
+  }
+}
+
+test "each dancer is drawn in their own color, in the direction of their bearing" {
+  var dance = history.danced(each(1, 5, 12, 24), [:over_two, :thorns_stand, :basket])
+  for _ in 0..each(0, 12, 24, 37) { dance.step_forward(:over_one) }
+  var frame = Frame.new((columns, rows))
+  draw(edit frame, dance, Wardrobe.new(), places.dancer_at(0))
+  screen = pole.cells(frame)
+  for cell, dancer in Ground.new(columns, rows).marks(dance) {
+    (char, style) = screen[cell.row][cell.column]
+    expect "{char}" == ink.mark(dancer.ring)
+    expect style.color == ink.lit(Wardrobe.new().dye(dancer).rgb(), 100)
+
+    // Counterclockwise from the top, in laps. A cell on the inside lane is about 1/30 of one.
+    seen = (F64(columns / 2 - cell.column) / 2.0).atan2(F64(rows / 2 - cell.row)) / tau
+    off = seen - F64(places.bearing(dance, dancer, dance.now)) / F64(places.circumference(dance))
+    expect (off - off.round()).abs() < 1.0 / 30.0
   }
 }

@@ -102,7 +102,7 @@ fn medley(pairs: Pairs, ticks: Size) -> Dance {
 }
 
 // Returns the character and the style in each cell of each row.
-fn cells(frame: Frame) -> List<List<(Char, Style)>> {
+pub fn cells(frame: Frame) -> List<List<(Char, Style)>> {
   frame.runs()
     .map(runs => runs.flat_map(run => run.text.char_list().map(char => (char, run.style))))
 }
