@@ -107,6 +107,9 @@ pub proof fn basket_couples_take_one_path(dance: Dance, first: Dancer, second: D
   claim partner(dance, second, beat + 1) == partner(dance, first, beat)
   claim goes_over(dance, second, beat + 1) == goes_over(dance, first, beat)
 
+  // Both passes come down to the figure's rule for one rose, which keeps the search short.
+  passes_as_called(dance, first, beat)
+  passes_as_called(dance, second, beat + 1)
   if first.ring is :thorn { laps.even_lap_keeps_parity(first.number - beat, dance.pairs) }
 }
 
