@@ -32,20 +32,10 @@ pub proof fn counting_around(from: Int, count: Int, dancers: Int, apart: Int) {
 
   claim (from + count.floor_mod(dancers) * apart).floor_mod(dancers * apart)
     == (from + count * apart).floor_mod(dancers * apart)
-
-  prove count == count.floor_mod(dancers) + count.floor_div(dancers) * dancers
-
-  whole_laps_are_ignored(
-    from + count.floor_mod(dancers) * apart,
-    count.floor_div(dancers),
-    dancers * apart,
-  )
 }
 
 pub proof fn even_lap_keeps_parity(at: Int, lap: Int) {
   require lap > 0, lap % 2 == 0
 
   claim at.floor_mod(lap) % 2 == at.floor_mod(2)
-
-  prove at == at.floor_mod(lap) + 2 * (at.floor_div(lap) * (lap / 2))
 }

@@ -159,10 +159,7 @@ pub proof fn drawn_edges_join(
 
   if window.depth(half_row) returns depth {
     if window.bearing(column) returns at {
-      if window.bearing(a_lap_on) returns further {
-        prove further == at + window.circumference
-        cloth.edges_join(dance, depth, at, further)
-      }
+      if window.bearing(a_lap_on) returns further { cloth.edges_join(dance, depth, at, further) }
     }
   }
 }
@@ -201,9 +198,7 @@ pub proof fn outside_is_drawn_on_top(
   spec beat = met / ticks_per_beat
   spec there = places.bearing(dance, outer, met)
   places.how_dancers_meet(dance, outer, inner, met)
-  prove per_pair >= 2 and window.columns == per_pair * dance.pairs
-  prove window.beat_height == 2 or per_pair >= 5 by { low_beats_if_narrow(per_pair, dance.pairs) }
-  prove window.top % 2 == 0
+  prove window.beat_height == 2 or per_pair >= 5
   one_pair_is_like_all(there, column, per_pair, dance.pairs)
   column_is_close(there, per_pair)
   half_row_is_close(met, window.beat_height, window.top + half_row)
@@ -213,11 +208,12 @@ pub proof fn outside_is_drawn_on_top(
 
   if window.depth(half_row) returns depth {
     if window.bearing(column) returns at {
-      prove at == column_middle(there * per_pair / spacing, per_pair)
-      spec moved = (depth - met).abs()
-        * if dance.beats[beat].figure.standing is none { 1 } else { 2 }
-      prove (depth - met).abs() <= 16 and (at - there).abs() + moved < cloth.woven_half_width
+      // The cell's point is so close to the meeting that neither ribbon can have drifted off it.
+      spec speed = if dance.beats[beat].figure.standing is none { 1 } else { 2 }
+      prove (at - there).abs() + (depth - met).abs() * speed < cloth.woven_half_width
       lies_near_the_meeting(dance, outer, met, depth, at)
+
+      // The inner one lies there too, so this is a point of the crossing.
       lies_near_the_meeting(dance, inner, met, depth, at)
       cloth.outside_is_on_top_all_across(dance, outer, inner, met, depth, at)
     }

@@ -42,7 +42,6 @@ pub proof fn everyone_passes(dance: Dance, dancer: Dancer, beat: Size) {
   spec other = partner(dance, dancer, beat)
   spec step = if dancer.ring is :rose { beat } else { -beat }
   spec leader = places.leader_bearing(dance, other.ring, meeting(beat))
-  prove places.leader_bearing(dance, dancer.ring, meeting(beat)) == leader + step * spacing
   laps.counting_around(leader, dancer.number + step, dance.pairs, spacing)
   laps.moving_on(dancer.number + step, -step, dance.pairs)
   prove partner(dance, other, beat) == dancer
@@ -93,6 +92,8 @@ pub proof fn basket_goes_over_two_under_two(dance: Dance, dancer: Dancer, beat: 
 
   passes_as_called(dance, dancer, beat)
   passes_as_called(dance, dancer, beat + 2)
+
+  // In an even ring, the roses that a thorn meets are odd and even by turns, lap after lap.
   if dancer.ring is :thorn {
     laps.even_lap_keeps_parity(dancer.number - beat, dance.pairs)
     laps.even_lap_keeps_parity(dancer.number - beat - 2, dance.pairs)

@@ -17,6 +17,8 @@ pub fn dances_there_and_back(start: App, calls: [Figure]) -> Bool {
   for done, called in calls {
     invariant app.dance.now == start.dance.now + done * start.pace.ticks_per_frame
     invariant app.motion is :dancing and not app.is_unwinding and app.pace == start.pace
+
+    // The beats that were there at the start are never touched.
     invariant app.dance.continues(start.dance)
 
     app.act(:call(called))

@@ -14,21 +14,6 @@ proof fn one_pair_is_like_all(there: Int, column: Int, per_pair: Int, pairs: Int
   claim (2 * column + 1) * (pairs * spacing) / (2 * (per_pair * pairs))
     == column_middle(column, per_pair)
   claim if there < pairs * spacing { there * per_pair / spacing < per_pair * pairs }
-
-  common_factor_cancels(there * per_pair, spacing, pairs)
-  common_factor_cancels((2 * column + 1) * place, per_pair, 2 * pairs)
-}
-
-proof fn common_factor_cancels(above: Int, below: Int, factor: Int) {
-  require above >= 0, below > 0, factor > 0
-
-  claim above * factor / (below * factor) == above / below
-}
-
-proof fn low_beats_if_narrow(per_pair: Int, pairs: Int) {
-  require 2 <= per_pair, pairs >= 1
-
-  claim if per_pair <= 4 { (per_pair * pairs).ceil_div(2 * pairs) <= 2 }
 }
 
 // A dancer who's standing is at the middle of a place, which is closer to the middle of a column.
@@ -40,21 +25,6 @@ proof fn column_is_close(there: Int, per_pair: Int) {
   claim if there % place == place / 2 {
     off <= if per_pair >= 5 { 6 } else { 12 }
   }
-
-  prove per_pair >= 8
-    or per_pair == 2
-    or per_pair == 3
-    or per_pair == 4
-    or per_pair == 5
-    or per_pair == 6
-    or per_pair == 7
-  prove if per_pair >= 8 { off <= 6 }
-  prove if per_pair == 2 { off <= 24 and (there % place != 24 or off == 0) }
-  prove if per_pair == 3 { off <= 16 and (there % place != 24 or off <= 8) }
-  prove if per_pair == 4 { off <= 12 }
-  prove if per_pair == 5 { off <= 10 and (there % place != 24 or off <= 6) }
-  prove if per_pair == 6 { off <= 10 and (there % place != 24 or off <= 6) }
-  prove if per_pair == 7 { off <= 10 and (there % place != 24 or off <= 6) }
 }
 
 proof fn half_row_is_close(met: Int, beat_height: Int, half_row: Int) {
@@ -65,11 +35,6 @@ proof fn half_row_is_close(met: Int, beat_height: Int, half_row: Int) {
 
   spec off = ((2 * half_row + 1) * ticks_per_beat / (2 * beat_height) - met).abs()
   claim off <= if beat_height == 2 { 12 } else { 16 }
-
-  prove if beat_height >= 5 { off <= 16 }
-  prove if beat_height == 4 { off <= 6 }
-  prove if beat_height == 3 { off <= 16 }
-  prove if beat_height == 2 { off <= 12 }
 }
 
 proof fn met_at_a_standing_place(dance: Dance, a: Dancer, b: Dancer, met: Size) {
@@ -78,11 +43,6 @@ proof fn met_at_a_standing_place(dance: Dance, a: Dancer, b: Dancer, met: Size) 
   require places.bearing(dance, a, met) == places.bearing(dance, b, met)
 
   claim places.bearing(dance, a, met) % place == place / 2
-
-  spec unwrapped = places.leader_bearing(dance, a.ring, met) + a.number * spacing
-  spec lap = dance.pairs * spacing
-  prove unwrapped.floor_mod(place) == place / 2
-  prove unwrapped == unwrapped.floor_mod(lap) + spacing * (unwrapped.floor_div(lap) * dance.pairs)
 }
 
 // Within the beat of a pass, a ribbon drifts by 1 in each tick, or by up to 2 if a ring stands.
