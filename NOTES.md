@@ -17,6 +17,7 @@
 - The pole is cut open at the top of the view from above, and is seen from outside, so the roses' ribbons run down to the right.
 - Figures keep time from the dance's first beat, and not from the call. So the first run of overs or unders after a call may be longer or shorter than the rest.
 - With an odd number of pairs, the basket leaves one dancer of each ring without a partner, and its pattern has a flaw there.
+- In the view from above, a ring that stands keeps its cells, and it's the passing dancer who's drawn aside. The marks below the pole are seen from outside, so there the outside dancer of a pass hides the inside one.
 - Ribbons that touch, but whose dancers haven't begun that pass, lie side by side.
 - Reversing doesn't start or pause the dancers. Unwinding stops at the bare pole, where they rest and face forward again.
 - The status line names the figure that's being woven or unwound. The list marks the one that was called last, and is hidden on a short screen.

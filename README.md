@@ -37,17 +37,41 @@ It looks best at 80 by 24 or larger, with 256 colors or more. For a first dance,
 At 80 by 24, every dancer is in sight in the view from above with up to 24 pairs, which is also as many as the pole can show. At 60 by 20 that holds with up to 16 pairs. Dancers who are less than a cell apart are drawn side by side. In a larger crowd there may be no free cell nearby, and then one drops out of sight for a moment. That starts at about 50 pairs at 80 by 24, and 19 at 60 by 20.
 
 ## What's proved
-These hold for any number of pairs and any sequence of figures.
-- At the point on the cloth where two dancers met, the ribbon on top is that of the one who was farther from the pole (src/cloth.stet).
-- Every point on a dancer's path has a ribbon on it, which is their own or one from the other ring. What would come next beyond one edge of the cloth is what lies at the other (src/cloth.stet).
-- Two dancers who pass are at least a lane apart, and nobody jumps, even at a change of figure (src/places.stet).
-- Any number of steps forward, and then as many back, gives exactly the dance that there was before (src/dance.stet).
-- Once a dance has begun, no action but starting anew changes its record or its number of pairs. As time passes, dancing on only adds to the record, and unwinding only takes from its end (src/app.stet).
+These hold for any number of pairs and any sequence of figures, including after unwinding.
+
+**Outside is on top** (src/cloth.stet, src/pole.stet)
+- Wherever the ribbons of two dancers who have met lie over each other at that crossing, the one on top is that of the dancer who was farther from the pole.
+- If there's a column for each ribbon, the screen's cell where they met is given that ribbon, at any size, in both textures and however far the pole has scrolled. The proof stops at which ribbon a cell shows. Its color and character, and putting it on the screen, are only tested.
+
+**Nobody collides** (src/places.stet)
+- Two dancers who pass are at least a lane apart, and nobody jumps, even at a change of figure. That's about where they are. Keeping them apart in the view from above is only tested.
+
+**No ribbon breaks** (src/cloth.stet, src/pole.stet)
+- Every point on a dancer's path shows their own ribbon, unless the dancer who's passing outside them covers it. It comes out again between any two crossings. That's on the cloth, and a coarse screen can miss so short a stretch.
+- The screen's columns fit their room and go exactly once around the pole, in even steps. The ribbon that would come next beyond one edge is the one at the other. That every column gets painted is only tested.
+
+**Backward undoes forward** (src/dance.stet, src/unwinding.stet)
+- Dancing for any number of frames with any calls, reversing, and letting as many frames go by gives exactly the dance that there was before.
+- However you pause, reverse, call figures or change the pace, the dance is exactly as it was whenever it's back at the same moment, unless you've gone back past that moment or started anew. That the pictures come back with it is only tested.
+
+**What's woven stays woven** (src/app.stet, src/cloth.stet)
+- Once a dance has begun, no action but starting anew changes its record or its number of pairs. Dancing on only adds to the record, and unwinding only takes from its end.
+- Dancing on never changes which ribbon is on top where two dancers met, and changes nothing in the cloth above the last two beats.
+
+**A figure is what it's called** (src/rhythms.stet, src/app.stet)
+- Each beat that begins is of the figure that was called last, and in it every dancer passes one of the other ring.
+- For as long as a figure lasts, every dancer goes over and under as the table above says. In the basket with an odd number of pairs, that's proved only of the roses, since the thorns' pattern has a flaw there.
+- A ring that stands doesn't go around the pole, and everyone else does. If it was weaving in the beat before, it takes half a beat to step to the middle lane, and from then on doesn't move at all.
+
+**The controls** (src/app.stet, src/dyes.stet)
+- Each action does its job and changes nothing else, and is refused only for the reason that it gives. Picking a ribbon is proved to pick another one. That it's the next one along is only tested.
+- A frame moves the dancers by exactly their pace. They stop by themselves only at the bare pole, or at the end of a single beat.
 
 ## What's only tested
-- That the right ribbon shows across the whole width of each crossing and between crossings, against a slow model that just watches the dancers.
-- That each figure has the rhythm of its name.
-- Turning the cloth and the dancers into characters and colors, including that the pictures come back exactly as the dance unwinds.
-- The keys, the pace, recoloring and putting the terminal back.
+- Which ribbon shows at the cloth's other points, such as along a ribbon's edges and where two touch before their dancers have met, against a slow model that just watches the dancers.
+- Colors and characters on the pole, and the marks below it, from 13 to 289 columns wide.
+- The view from above: each dancer's color and direction, and that the outside dancer is drawn farther out. That all are in sight is tested at every tick of every change of figure, with up to 24 pairs at 80 by 24, and 16 at 60 by 20.
+- Which key gives which action, the timer, the words on the screen and putting the terminal back.
 
-Indexes and arithmetic that aren't proved safe are checked at run time.
+## What's checked at run time
+Indexes and arithmetic that aren't proved safe are checked as the program runs, and so is that the picked dancer is found when you pick the next. The proofs say nothing about a call that fails such a check, as one with quadrillions of pairs would.
