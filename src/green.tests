@@ -92,6 +92,17 @@ test "of two who pass, the outside dancer is drawn farther from the pole, in eve
   expect passes == pairs * dance.beats.size
 }
 
+test "dancers who are a lane apart never need the same cell, at any angle" {
+  ground = Ground.new(each(14, 22, 30, 61, 120), each(7, 10, 15, 21, 31, 60))
+  for degree in 0..360 {
+    turn = F64(degree) / 360.0
+    for lane in [-1.0, 1.0] {
+      beside = ground.point(turn, ground.middle_radius + lane * ground.lane_width)
+      expect beside.cell() != ground.point(turn, ground.middle_radius).cell()
+    }
+  }
+}
+
 test "a ring that stands isn't jostled by the other" {
   (figure, mark) = each((Figure.roses_stand, '●'), (Figure.thorns_stand, '◆'))
   var dance = Dance.new(each(4, 8, 13, 24))

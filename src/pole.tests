@@ -124,12 +124,17 @@ test "the painted columns show exactly one lap of the cloth, however many pairs 
     // The pole's width is read from the picture, so that a lost or a repeated column shows.
     painted = line.filter(((_, style)) => style.background is not :usual)
     expect painted.size > size.0 / 2 and line.size == (size.0 - painted.size) / 2 + painted.size
-    depth = (4 * row + 2 * window.top + 1) * ticks_per_beat / (2 * window.beat_height)
     for column, (char, style) in painted {
       at = (2 * column + 1) * places.circumference(dance) / (2 * painted.size)
-      match cloth.strand_at(dance, depth, at) {
-        none => { expect style.color == ink.lit(wood, 100) or char == ' ' }
-        some(strand) => { expect is_shade_of(style.color, strand.dancer) }
+      for half in 0..if texture is :satin { 2 } else { 1 } {
+        color = if half == 0 { style.color } else { style.background }
+        depth = (2 * (window.top + 2 * row + half) + 1) * ticks_per_beat / (2 * window.beat_height)
+        match cloth.strand_at(dance, depth, at) {
+          none => {
+            expect if texture is :satin { color == ink.lit(wood, 100) } else { char == ' ' }
+          }
+          some(strand) => { expect is_shade_of(color, strand.dancer) }
+        }
       }
     }
   }
