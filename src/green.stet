@@ -57,18 +57,25 @@ fn Ground.position(self, dance: Dance, dancer: Dancer) -> Point {
 // Returns who is drawn in each cell. Dancers who are changing lanes can be less than a cell apart,
 // and then one is drawn in the nearest free cell. They're left out only if no neighbor is free.
 fn Ground.marks(self, dance: Dance) -> Map<Cell, Dancer> {
-  var marks = Map<Cell, Dancer>(), displaced = List<Dancer>()
+  var marks = Map<Cell, Dancer>(), displaced = List<(Dancer, Point)>()
 
   // A ring that stands goes first, so that it isn't jostled.
   for dancer in places.dancers(dance).sorted_by(dancer => not places.is_standing(dance, dancer)) {
-    cell = @position(dance, dancer).cell()
-    if marks.has(cell) { displaced.push(dancer) } else { marks[cell] = dancer }
+    point = @position(dance, dancer)
+    cell = point.cell()
+    if marks.has(cell) { displaced.push((dancer, point)) } else { marks[cell] = dancer }
   }
 
-  for dancer in displaced {
-    point = @position(dance, dancer)
-    free = @cells_around(point.cell()).filter(cell => not marks.has(cell))
-    if free.min_by(cell => point.distance_squared(cell)) is some(cell) { marks[cell] = dancer }
+  // In a crowd, many dancers want each cell, and one search that finds nothing is enough.
+  var hemmed_in = Set<Cell>()
+  for (dancer, point) in displaced {
+    own = point.cell()
+    if hemmed_in.has(own) { continue }
+    free = @cells_around(own).filter(cell => not marks.has(cell))
+    match free.min_by(cell => point.distance_squared(cell)) {
+      some(cell) => marks[cell] = dancer
+      none => _ = hemmed_in.add(own)
+    }
   }
 
   marks
