@@ -231,3 +231,8 @@ test "below the pole, the outside dancer of each pass is the one in sight" {
     expect "{char}" == ink.mark(outer.ring) and is_shade_of(style.color, outer)
   }
 }
+
+test "with two columns for a pair, the loose ribbons stay in sight as their dancers pass" {
+  lines = sketch(medley(24, places.half_beat), (48, 20)).lines().map(line => "{line}")
+  for line in lines[1..19] { expect line.contains("│") }
+}
