@@ -219,3 +219,31 @@ pub proof fn outside_is_drawn_on_top(
     }
   }
 }
+
+// **No ribbon breaks, on the screen.** If there's a column for each ribbon, none falls between two
+// columns. In every half-row, woven or loose, the column that a dancer's path goes through shows
+// their ribbon, or one of the other ring.
+pub proof fn ribbon_is_drawn_in_every_row(
+  dance: Dance,
+  dancer: Dancer,
+  room: Size,
+  rows: Size,
+  column: Size,
+  half_row: Size,
+) {
+  require dancer.number < dance.pairs, room >= 2 * dance.pairs
+
+  spec window = Window.new(dance, room, rows)
+  spec there = places.bearing(dance, dancer, min(window.depth(half_row), dance.now))
+
+  require column == window.column(there)
+
+  claim column < window.columns
+  claim if window.strand(dance, column, half_row) returns shown {
+    shown is some(strand) and (strand.dancer == dancer or strand.dancer.ring != dancer.ring)
+  }
+
+  spec per_pair = room / dance.pairs
+  one_pair_is_like_all(there, column, per_pair, dance.pairs)
+  column_is_close(there, per_pair)
+}

@@ -236,3 +236,34 @@ test "with two columns for a pair, the loose ribbons stay in sight as their danc
   lines = sketch(medley(24, places.half_beat), (48, 20)).lines().map(line => "{line}")
   for line in lines[1..19] { expect line.contains("│") }
 }
+
+test "at every tick, each ribbon is painted all the way from the weaving down to its dancer" {
+  (pairs, columns_per_pair, texture) = (each(1, 5), each(2..=9), each(Texture.all))
+  size = (pairs * columns_per_pair, 16)
+  var dance = Dance.new(pairs)
+  for figure in [Figure.over_one, :roses_stand, :basket, :thorns_stand] {
+    for _ in 0..ticks_per_beat {
+      dance.step_forward(figure)
+      expect_loose_ribbons(dance, size, texture)
+    }
+  }
+}
+
+// Above each dancer hangs their own ribbon, or that of a dancer who's less than a place away.
+fn expect_loose_ribbons(dance: Dance, size: (Int, Int), texture: Texture) {
+  window = Window.new(dance, size.0, size.1 - 1)
+  screen = cells(drawn(dance, size, texture))
+  (dancers, lap) = (places.dancers(dance), places.circumference(dance))
+  for dancer in dancers {
+    at = places.bearing(dance, dancer, dance.now)
+    close = dancers.filter(
+      other => not (place <= (places.bearing(dance, other, dance.now) - at).abs() <= lap - place)
+    )
+    for row in 0..size.1 - 1 {
+      if window.depth(2 * row) >= dance.now + ticks_per_beat / 4 {
+        (_, style) = screen[row][window.left + at * window.columns / lap]
+        expect close.any(other => is_shade_of(style.color, other))
+      }
+    }
+  }
+}
