@@ -43,6 +43,12 @@ pub fn half_width_at(dance: Dance, depth: Size) -> Int {
   max(woven_half_width - max(depth - dance.now, 0), loose_half_width)
 }
 
+// Returns the depth at which the loose ribbons have narrowed to this half-width, or as near to it
+// as they ever are.
+pub fn depth_of_half_width(dance: Dance, half_width: Int) -> Size {
+  dance.now + max(woven_half_width - half_width, 1)
+}
+
 // Returns the outermost ribbon at a point, or none where the bare pole shows.
 pub fn strand_at(dance: Dance, depth: Size, at: Int) -> Strand? {
   tick = min(depth, dance.now)
@@ -132,6 +138,22 @@ pub proof fn ribbon_follows_dancer(dance: Dance, dancer: Dancer, tick: Size) {
     and (strand.dancer.ring != dancer.ring or (strand.dancer == dancer and strand.across == 0))
 
   closest_is_own(dance, dancer, tick)
+}
+
+// That holds across the ribbon's whole width, and where it hangs loose.
+pub proof fn ribbon_shows_all_across(dance: Dance, dancer: Dancer, depth: Size, at: Int) {
+  spec tick = min(depth, dance.now)
+
+  require dancer.number < dance.pairs
+  require (at - bearing(dance, dancer, tick)).abs() < half_width_at(dance, depth)
+
+  claim strand_at(dance, depth, at) is some(strand)
+    and (strand.dancer == dancer or strand.dancer.ring != dancer.ring)
+
+  closest_is_own(dance, dancer, tick)
+  spec there = bearing(dance, dancer, tick)
+  prove closest(dance, dancer.ring, tick, at).count
+    == closest(dance, dancer.ring, tick, there).count
 }
 
 // A ribbon is only ever hidden by that of the dancer who's passing outside it, and it comes out

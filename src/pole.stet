@@ -49,7 +49,13 @@ fn Window.depth(self, half_row: Size) -> Size {
 
 // Returns the ribbon that half of a cell shows. Satin draws both halves, and threads the upper.
 fn Window.strand(self, dance: Dance, column: Size, half_row: Size) -> Strand? {
-  cloth.strand_at(dance, @depth(half_row), @bearing(column))
+  cloth.strand_at(dance, min(@depth(half_row), @deepest(dance)), @bearing(column))
+}
+
+// Returns the depth below which every row is drawn alike. Loose ribbons narrow as they hang, and
+// they have to stay wider than a column, or they could fall between two.
+fn Window.deepest(self, dance: Dance) -> Size {
+  cloth.depth_of_half_width(dance, @circumference / (2 * @columns) + 1)
 }
 
 // Fills the frame with the pole, and with the dancers who hold the ribbons' ends in its last row.
@@ -157,7 +163,7 @@ pub proof fn drawn_edges_join(
     if window.strand(dance, column, half_row) returns within { beyond == within }
   }
 
-  if window.depth(half_row) returns depth {
+  if min(window.depth(half_row), window.deepest(dance)) returns depth {
     if window.bearing(column) returns at {
       if window.bearing(a_lap_on) returns further { cloth.edges_join(dance, depth, at, further) }
     }
@@ -245,5 +251,8 @@ pub proof fn ribbon_is_drawn_in_every_row(
 
   spec per_pair = room / dance.pairs
   one_pair_is_like_all(there, column, per_pair, dance.pairs)
-  column_is_close(there, per_pair)
+  within_half_a_column(there, per_pair)
+  if min(window.depth(half_row), window.deepest(dance)) returns depth {
+    if window.bearing(column) returns at { cloth.ribbon_shows_all_across(dance, dancer, depth, at) }
+  }
 }

@@ -124,12 +124,16 @@ test "the painted columns show exactly one lap of the cloth, however many pairs 
     // The pole's width is read from the picture, so that a lost or a repeated column shows.
     painted = line.filter(((_, style)) => style.background is not :usual)
     expect painted.size > size.0 / 2 and line.size == (size.0 - painted.size) / 2 + painted.size
+
+    // Loose ribbons narrow by 1 in each tick, until they're just wider than a column.
+    half_column = places.circumference(dance) / (2 * painted.size)
+    deepest = dance.now + max(cloth.woven_half_width - half_column - 1, 1)
     for column, (char, style) in painted {
       at = (2 * column + 1) * places.circumference(dance) / (2 * painted.size)
       for half in 0..if texture is :satin { 2 } else { 1 } {
         color = if half == 0 { style.color } else { style.background }
         depth = (2 * (window.top + 2 * row + half) + 1) * ticks_per_beat / (2 * window.beat_height)
-        match cloth.strand_at(dance, depth, at) {
+        match cloth.strand_at(dance, min(depth, deepest), at) {
           none => {
             expect if texture is :satin { color == ink.lit(wood, 100) } else { char == ' ' }
           }

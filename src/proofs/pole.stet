@@ -1,5 +1,5 @@
-// Why a cell is never so coarse that it misses its crossing. A cell shows one point of the cloth,
-// and these lemmas limit how far that's from where the dancers met.
+// Why a cell is never so coarse that it misses a crossing or a ribbon. A cell shows one point of
+// the cloth, and these lemmas limit how far that's from where the dancers were.
 part of pole
 
 spec fn column_middle(column: Int, per_pair: Int) -> Int {
@@ -13,6 +13,7 @@ proof fn one_pair_is_like_all(there: Int, column: Int, per_pair: Int, pairs: Int
   claim there * (per_pair * pairs) / (pairs * spacing) == there * per_pair / spacing
   claim (2 * column + 1) * (pairs * spacing) / (2 * (per_pair * pairs))
     == column_middle(column, per_pair)
+  claim pairs * spacing / (2 * (per_pair * pairs)) == place / per_pair
   claim if there < pairs * spacing { there * per_pair / spacing < per_pair * pairs }
 }
 
@@ -25,6 +26,13 @@ proof fn column_is_close(there: Int, per_pair: Int) {
   claim if there % place == place / 2 {
     off <= if per_pair >= 5 { 6 } else { 12 }
   }
+}
+
+proof fn within_half_a_column(there: Int, per_pair: Int) {
+  require there >= 0, per_pair >= 2
+
+  spec off = (column_middle(there * per_pair / spacing, per_pair) - there).abs()
+  claim if per_pair == 2 { off <= 24 } else { off <= 16 }
 }
 
 proof fn half_row_is_close(met: Int, beat_height: Int, half_row: Int) {
