@@ -2,6 +2,8 @@
 import sockets { FakeSignals }
 import system { FakeEnv, FakeLog, FakeStdin, FakeStdout }
 import unix { FakeTerminal }
+import extra/tui { Pane, Style }
+import ./pole
 
 with Env = FakeEnv.new(),
   Log = FakeLog.new(),
@@ -49,4 +51,25 @@ test "it starts in satin only if the terminal has the colors for it" {
   Env.vars[name] = value
   Stdin.after(1s, "q")
   expect main() == 0 and Stdout.out.contains("▀") == is_satin
+}
+
+// Runs the program on this kind of terminal, types the keys, and returns the cells of the pole as
+// the terminal shows them. With the six pairs that it starts with, the pole fills its room.
+fn pole_on(term: Str, keys: Str) -> List<(Char, Style)> {
+  Env.vars["TERM"] = term
+  Stdout.out = []
+  Stdin.after(1s, keys)
+  Stdin.after(3s, "q")
+  expect main() == 0
+
+  (before_leaving, _) = Stdout.out.cut_bytes("\x1b[?1049l")
+  var terminal = Pane.new(80, 24, 0)
+  _ = terminal.push(before_leaving)
+  pole.cells(terminal.frame(0))[1..20].flat_map(line => copy line[32..])
+}
+
+test "with 16 colors, no thread is the color of what's behind it" {
+  run_as_written()
+  threads = pole_on("xterm", ".").filter(((char, _)) => char != ' ')
+  expect threads.size > 0 and threads.all(((_, style)) => style.color != style.background)
 }
