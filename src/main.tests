@@ -3,6 +3,7 @@ import sockets { FakeSignals }
 import system { FakeEnv, FakeLog, FakeStdin, FakeStdout }
 import unix { FakeTerminal }
 import extra/tui { Pane, Style }
+import ./dyes { Dye }
 import ./pole
 
 with Env = FakeEnv.new(),
@@ -72,4 +73,34 @@ test "with 16 colors, no thread is the color of what's behind it" {
   run_as_written()
   threads = pole_on("xterm", ".").filter(((char, _)) => char != ' ')
   expect threads.size > 0 and threads.all(((_, style)) => style.color != style.background)
+}
+
+// Returns whether a ribbon can be made out in the upper and the lower half of each cell.
+fn ribbons_in_sight(cells: [(Char, Style)]) -> List<(Bool, Bool)> {
+  // Between beats, the pole is bare at its bottom right.
+  (_, corner) = cells[cells.size - 1]
+  cells.map(((char, style)) => {
+    if char == '▀' {
+      return (style.color != corner.background, style.background != corner.background)
+    }
+
+    is_visible = char != ' ' and style.color != style.background
+    (is_visible, is_visible)
+  })
+}
+
+test "fewer colors hide no part of any ribbon, in any dye and either texture" {
+  run_as_written()
+  (term, is_satin) = each(("xterm", false), ("xterm-256color", true))
+  (switch, steps) = (each(false, true), each(0..Dye.all.size))
+
+  // This gives each ring one dye, and dances a beat.
+  dye_ring = "c".repeat(steps) + "a"
+  keys = "{dye_ring}\x1b[C{dye_ring}."
+  seen = ribbons_in_sight(pole_on(term, if switch { keys + "t" } else { keys }))
+
+  Env.vars["COLORTERM"] = "truecolor"
+  expected = ribbons_in_sight(pole_on(term, if switch == is_satin { keys + "t" } else { keys }))
+  expect expected.has((true, true)) and expected.has((false, false))
+  expect seen == expected
 }
