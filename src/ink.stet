@@ -9,6 +9,12 @@ pub fn lit(rgb: Rgb, percent: Int) -> Color {
   :rgb(scaled(rgb.red, percent), scaled(rgb.green, percent), scaled(rgb.blue, percent))
 }
 
+// Returns a dark color for what lies behind a ribbon or its threads. A terminal that can't shade
+// would show it as the nearest plain color, which may be the ribbon's own, so there it's black.
+pub fn backdrop(rgb: Rgb, percent: Int, can_shade: Bool) -> Color {
+  if can_shade { lit(rgb, percent) } else { :black }
+}
+
 fn scaled(channel: u8, percent: Int) -> u8 { u8((Int(channel) * percent / 100).clamp(0, 255)) }
 
 pub table mark(ring: Ring) -> Str {

@@ -23,7 +23,7 @@ fn run_on_screen() -> ui.Ending {
 
     // `ui.run` would copy the whole record of the dance for every frame.
     ui.run_without_undo(ui.Options { uses_mouse: false }, (edit provider) => {
-      with ui.View = edit provider { view.show(edit app) }
+      with ui.View = edit provider { view.show(edit app, can_shade) }
     })
   })
 

@@ -59,7 +59,14 @@ fn Window.deepest(self, dance: Dance) -> Size {
 }
 
 // Fills the frame with the pole, and with the dancers who hold the ribbons' ends in its last row.
-pub fn draw(edit frame: Frame, dance: Dance, wardrobe: Wardrobe, picked: Dancer, texture: Texture) {
+pub fn draw(
+  edit frame: Frame,
+  dance: Dance,
+  wardrobe: Wardrobe,
+  picked: Dancer,
+  texture: Texture,
+  can_shade: Bool,
+) {
   if frame.rows == 0 { return }
   rows = frame.rows - 1
   window = Window.new(dance, frame.columns, rows)
@@ -67,12 +74,12 @@ pub fn draw(edit frame: Frame, dance: Dance, wardrobe: Wardrobe, picked: Dancer,
     for column in 0..window.columns {
       upper = window.strand(dance, column, 2 * row)
       (glyph, style) = match texture {
-        :threads => thread_cell(dance, wardrobe, upper, window.depth(2 * row))
+        :threads => thread_cell(dance, wardrobe, upper, window.depth(2 * row), can_shade)
         :satin => (
           "▀",
           Style {
-            color: satin_color(wardrobe, upper),
-            background: satin_color(wardrobe, window.strand(dance, column, 2 * row + 1)),
+            color: satin_color(wardrobe, upper, can_shade),
+            background: satin_color(wardrobe, window.strand(dance, column, 2 * row + 1), can_shade),
           },
         )
       }
@@ -92,17 +99,23 @@ pub fn draw(edit frame: Frame, dance: Dance, wardrobe: Wardrobe, picked: Dancer,
   }
 }
 
-fn satin_color(wardrobe: Wardrobe, shown: Strand?) -> Color {
-  strand = shown else return ink.lit(wood, 100)
+fn satin_color(wardrobe: Wardrobe, shown: Strand?, can_shade: Bool) -> Color {
+  strand = shown else return ink.backdrop(wood, 100, can_shade)
   ink.lit(wardrobe.dye(strand.dancer).rgb(), light_on(strand))
 }
 
-fn thread_cell(dance: Dance, wardrobe: Wardrobe, shown: Strand?, depth: Size) -> (Str, Style) {
-  strand = shown else return (" ", Style { background: ink.lit(wood, 100) })
+fn thread_cell(
+  dance: Dance,
+  wardrobe: Wardrobe,
+  shown: Strand?,
+  depth: Size,
+  can_shade: Bool,
+) -> (Str, Style) {
+  strand = shown else return (" ", Style { background: ink.backdrop(wood, 100, can_shade) })
   rgb = wardrobe.dye(strand.dancer).rgb()
   light = light_on(strand)
-  style = Style { color: ink.lit(rgb, light), background: ink.lit(rgb, light * 2 / 5) }
-  (grain(dance, strand, depth), style)
+  background = ink.backdrop(rgb, light * 2 / 5, can_shade)
+  (grain(dance, strand, depth), Style { color: ink.lit(rgb, light), background })
 }
 
 // The grain runs along the ribbon.

@@ -3,7 +3,7 @@ import ./figures { Figure, Ring }
 
 fn drawn(dance: Dance, size: (Int, Int), texture: Texture) -> Frame {
   var frame = Frame.new(size)
-  draw(edit frame, dance, Wardrobe.new(), places.dancer_at(0), texture)
+  draw(edit frame, dance, Wardrobe.new(), places.dancer_at(0), texture, can_shade: true)
   frame
 }
 

@@ -53,7 +53,8 @@ table action_for(key: Key) -> Action? {
 }
 
 // This runs again after every key or timer, so the state changes only inside a handler.
-pub fn show(edit state: App) {
+// `can_shade` says whether the terminal has at least 256 colors.
+pub fn show(edit state: App, can_shade: Bool) {
   handle_keys(edit state)
   if state.motion is not :resting and ui.every("dance", frame_time) { state.advance() }
 
@@ -68,6 +69,7 @@ pub fn show(edit state: App) {
           state.wardrobe,
           state.picked,
           state.texture,
+          can_shade,
         )
       )
       ribbon_line(state)

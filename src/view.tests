@@ -7,7 +7,9 @@ fn Player.new(size: (Int, Int) = (80, 24)) -> Player {
 }
 
 fn Player.look(edit self) -> Frame {
-  @session.render((edit provider) => with ui.View = edit provider { show(edit @state) })
+  @session.render((edit provider) => with ui.View = edit provider {
+    show(edit @state, can_shade: true)
+  })
 }
 
 // Types the keys, lets some frames go by, and returns the screen. A beat is 16 frames at first.
