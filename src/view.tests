@@ -48,6 +48,19 @@ test "a refusal is explained until the next action" {
   expect not player.play("2").text().contains("Pairs change")
 }
 
+test "a refusal goes once the dance has been unwound" {
+  var player = Player.new()
+  _ = player.play(" ", 8)
+  expect player.play("r+", 1).text().contains("Pairs change before a dance")
+  expect player.play("", 8).text().contains("Press space to dance")
+}
+
+test "a refusal goes once the dance has begun" {
+  var player = Player.new()
+  expect player.play(" r").text().contains("nothing to unwind")
+  expect player.play("", 32).text().contains("Weaving · beat 2")
+}
+
 // The keys as README.md lists them. What each action does is claimed in app.stet.
 const listed_keys: List<(Text, Action)> = [
   (" ", :start_or_pause),
