@@ -60,6 +60,13 @@ pub type App {
   claim if @is_unwinding { @dance.now > 0 }
   // The picked dancer is one of those who are there.
   claim @picked.number < @dance.pairs
+  // The reason that's given for a refusal is still true.
+  claim match @refusal {
+    none => true
+    some(:nothing_woven) => @dance.now == 0
+    some(:dance_has_begun) => @dance.now > 0
+    some(:last_pair) => @dance.pairs == 1
+  }
 
 pub table Refusal | message: Str {
   nothing_woven   | "There's nothing to unwind yet."
