@@ -53,7 +53,7 @@ pub type App {
   pub readonly texture: Texture = :satin,
   // The dancer whose ribbon is to be recolored.
   pub readonly picked: Dancer = places.dancer_at(0),
-  // Why the last action was refused, if it was.
+  // Why the last action was refused, until the dance begins or is all unwound.
   pub readonly refusal: Refusal? = none,
 }
   // The dancers face forward again once there's nothing left to unwind.
@@ -207,11 +207,13 @@ pub fn App.advance(edit self) {
     @motion == old @motion
   }
 
+  claim @refusal == if (@dance.now > 0) == (old @dance.now > 0) { old @refusal } else { none }
   claim identical(self, App {
     ..old self,
     dance: @dance,
     motion: @motion,
     is_unwinding: @is_unwinding,
+    refusal: @refusal,
   })
 
   for _ in 0..@pace.ticks_per_frame {
@@ -239,7 +241,9 @@ pub spec fn ticks_due(app: App) -> Int {
 }
 
 fn App.step(edit self) {
+  had_begun = @dance.has_begun()
   if @is_unwinding { @dance.step_back() } else { @dance.step_forward(@called) }
+  if @dance.has_begun() != had_begun { @refusal = none }
   if @motion is :to_end_of_beat and @dance.is_between_beats() { @motion = :resting }
   if not @dance.has_begun() {
     @motion = :resting
