@@ -1,6 +1,8 @@
 # Notes
 
 ## Open questions
+- Should the basket be refused with an odd number of pairs? No path lets both rings go over two and under two in couples then. Here it's danced anyway, with no warning, and the thorns get runs of one and three, which is against rule 6. It could be refused, or danced as plain over two, under two.
+- Should the screen ask to be widened when there are only two columns for each pair? Every crossing is right then, but nothing shows between them, so the plain weave looks like stripes. Here it asks only when there's less than a column for each ribbon.
 - May a ring that's called to stand first step into line? It stops going around at once, but a ring that was weaving is then in the inside or outside lane, and takes half a beat to step to the middle one. The other ring needs a lane on each side of it, and nobody may jump, so rule 6 is taken to allow that one step.
 - SPEC.md doesn't say what is danced when the dancers go forward again after unwinding. Here it's the figure that was called last, and not a replay of what was unwound.
 - "Before a dance" is taken to mean whenever nothing is woven, so pairs can also join after a dance has been unwound to its start.
@@ -16,12 +18,13 @@
 ## Other rules
 - The pole is cut open at the top of the view from above, and is seen from outside, so the roses' ribbons run down to the right.
 - Figures keep time from the dance's first beat, and not from the call. So the first run of overs or unders after a call may be longer or shorter than the rest.
-- With an odd number of pairs, the basket leaves one dancer of each ring without a partner, and its pattern has a flaw there.
 - In the view from above, a ring that stands keeps its cells, and it's the passing dancer who's drawn aside. The marks below the pole are seen from outside, so there the outside dancer of a pass hides the inside one.
 - Ribbons that touch, but whose dancers haven't begun that pass, lie side by side.
 - Reversing doesn't start or pause the dancers. Unwinding stops at the bare pole, where they rest and face forward again.
-- The status line names the figure that's being woven or unwound. The list marks the one that was called last, and is hidden on a short screen.
+- Space during a single beat dances on, and doesn't pause.
+- The status line names the figure that's being woven or unwound. A refusal takes its place until the next action, or until the dance begins or is all unwound. The list marks the one that was called last, and is hidden on a short screen.
 - A dance starts with six pairs, and needs at least one. There's no upper limit, but the screen says when it's too narrow to show every ribbon.
 - Once the weaving is three quarters of the way down, the pole scrolls. All of the dance is kept, and can be unwound.
 - Recoloring changes a whole ribbon, including what's woven, and isn't undone by unwinding. A new dance keeps the colors, the pace and the figure. A new palette replaces colors that were chosen by hand.
-- It starts in threads if the terminal has fewer than 256 colors, or NO_COLOR is set.
+- A pair that's added wears the palette's colors, or those that it had when it left, even if its ring has been given one color.
+- It starts in threads if the terminal has fewer than 256 colors, or NO_COLOR is set. With 16 colors, the bare pole and the gaps between threads are black.

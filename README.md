@@ -30,11 +30,13 @@ It looks best at 80 by 24 or larger, with 256 colors or more. For a first dance,
 | 3 Roses stand still | The thorns weave in and out of them, and the roses' ribbons run straight down |
 | 4 Thorns stand still | The other way around |
 | 5 Over three, under one | The roses go over three, so their ribbons cover most of the pole |
-| 6 Basket, in couples | Over two and under two, with each couple taking the same path |
+| 6 Basket, in couples | Over two and under two, with each couple taking the same path. It needs an even number of pairs, or the thorns sometimes go over or under one or three |
 | 7 Barber's pole | The roses stay outside, and wrap the pole in a spiral |
 
 ## How many dancers fit
 At 80 by 24, every dancer is in sight in the view from above with up to 24 pairs, which is also as many as the pole can show. At 60 by 20 that holds with up to 16 pairs. Dancers who are less than a cell apart are drawn side by side. In a larger crowd there may be no free cell nearby, and then one drops out of sight for a moment. That starts at about 50 pairs at 80 by 24, and 19 at 60 by 20.
+
+With only two columns for each pair, as with 17 to 24 pairs at 80 by 24, the crossings fill the pole and nothing shows between them. The plain weave then looks like stripes, and the barber's pole hides the thorns' ribbons altogether.
 
 ## What's proved
 These hold for any number of pairs and any sequence of figures, including after unwinding.
@@ -48,6 +50,7 @@ These hold for any number of pairs and any sequence of figures, including after 
 
 **No ribbon breaks** (src/cloth.stet, src/pole.stet)
 - Every point on a dancer's path shows their own ribbon, unless the dancer who's passing outside them covers it. It comes out again between any two crossings. That's on the cloth, and a coarse screen can miss so short a stretch.
+- If there's a column for each ribbon, none falls between two columns. In every row, woven or loose, the cell on a dancer's path is given their ribbon or one of the other ring. That a loose ribbon is only hidden by a dancer close by is only tested.
 - The screen's columns fit their room and go exactly once around the pole, in even steps. The ribbon that would come next beyond one edge is the one at the other. That every column gets painted is only tested.
 
 **Backward undoes forward** (src/dance.stet, src/unwinding.stet)
@@ -64,12 +67,13 @@ These hold for any number of pairs and any sequence of figures, including after 
 - A ring that stands doesn't go around the pole, and everyone else does. If it was weaving in the beat before, it takes half a beat to step to the middle lane, and from then on doesn't move at all.
 
 **The controls** (src/app.stet, src/dyes.stet)
-- Each action does its job and changes nothing else, and is refused only for the reason that it gives. Picking a ribbon is proved to pick another one. That it's the next one along is only tested.
+- Each action does its job and changes nothing else, and is refused only for the reason that it gives. That reason is true for as long as it's given. Picking a ribbon is proved to pick another one. That it's the next one along is only tested.
 - A frame moves the dancers by exactly their pace. They stop by themselves only at the bare pole, or at the end of a single beat.
 
 ## What's only tested
 - Which ribbon shows at the cloth's other points, such as along a ribbon's edges and where two touch before their dancers have met, against a slow model that just watches the dancers.
 - Colors and characters on the pole, and the marks below it, from 13 to 289 columns wide.
+- That a terminal with 16 or 256 colors hides no part of a ribbon, in any dye.
 - The view from above: each dancer's color and direction, and that the outside dancer is drawn farther out. That all are in sight is tested at every tick of every change of figure, with up to 24 pairs at 80 by 24, and 16 at 60 by 20.
 - Which key gives which action, the timer, the words on the screen and putting the terminal back.
 
