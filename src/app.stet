@@ -54,21 +54,21 @@ pub type App {
   // The dancer whose ribbon is to be recolored.
   pub readonly picked: Dancer = places.dancer_at(0),
   // Why the last action was refused, until the dance begins or is all unwound.
-  pub readonly refusal: Refusal? = none,
+  pub readonly notice: Notice? = none,
 }
   // The dancers face forward again once there's nothing left to unwind.
   claim if @is_unwinding { @dance.now > 0 }
   // The picked dancer is one of those who are there.
   claim @picked.number < @dance.pairs
-  // The reason that's given for a refusal is still true.
-  claim match @refusal {
+  // The notice is still true.
+  claim match @notice {
     none => true
     some(:nothing_woven) => @dance.now == 0
     some(:dance_has_begun) => @dance.now > 0
     some(:last_pair) => @dance.pairs == 1
   }
 
-pub table Refusal | message: Str {
+pub table Notice  | message: Str {
   nothing_woven   | "There's nothing to unwind yet."
   dance_has_begun | "Pairs change before a dance: n starts anew."
   last_pair       | "It takes two to dance."
@@ -78,7 +78,7 @@ pub fn App.new(texture: Texture = :satin) -> App {
   App { dance: Dance.new(starting_pairs), texture }
 }
 
-fn App.reason_to_refuse(self, action: Action) -> Refusal? {
+fn App.reason_to_refuse(self, action: Action) -> Notice? {
   match action {
     :turn_around if not @dance.has_begun() => :nothing_woven
     :add_pair | :remove_pair if @dance.has_begun() => :dance_has_begun
@@ -99,10 +99,10 @@ pub fn App.act(edit self, action: Action) {
     else => old @dance.pairs
   }
 
-  claim @refusal == match action {
-    :turn_around if old @dance.now == 0 => some(Refusal.nothing_woven)
-    :add_pair | :remove_pair if old @dance.now > 0 => some(Refusal.dance_has_begun)
-    :remove_pair if old @dance.pairs == 1 => some(Refusal.last_pair)
+  claim @notice == match action {
+    :turn_around if old @dance.now == 0 => some(Notice.nothing_woven)
+    :add_pair | :remove_pair if old @dance.now > 0 => some(Notice.dance_has_begun)
+    :remove_pair if old @dance.pairs == 1 => some(Notice.last_pair)
     else => none
   }
 
@@ -141,8 +141,8 @@ pub fn App.act(edit self, action: Action) {
     else => identical(@wardrobe, old @wardrobe)
   }
 
-  @refusal = @reason_to_refuse(action)
-  if @refusal is not none { return }
+  @notice = @reason_to_refuse(action)
+  if @notice is not none { return }
   match action {
     :start_or_pause => @motion = if @motion is :dancing { :resting } else { :dancing }
     :one_beat => @motion = :to_end_of_beat
@@ -207,13 +207,13 @@ pub fn App.advance(edit self) {
     @motion == old @motion
   }
 
-  claim @refusal == if (@dance.now > 0) == (old @dance.now > 0) { old @refusal } else { none }
+  claim @notice == if (@dance.now > 0) == (old @dance.now > 0) { old @notice } else { none }
   claim identical(self, App {
     ..old self,
     dance: @dance,
     motion: @motion,
     is_unwinding: @is_unwinding,
-    refusal: @refusal,
+    notice: @notice,
   })
 
   for _ in 0..@pace.ticks_per_frame {
@@ -243,7 +243,7 @@ pub spec fn ticks_due(app: App) -> Int {
 fn App.step(edit self) {
   had_begun = @dance.has_begun()
   if @is_unwinding { @dance.step_back() } else { @dance.step_forward(@called) }
-  if @dance.has_begun() != had_begun { @refusal = none }
+  if @dance.has_begun() != had_begun { @notice = none }
   if @motion is :to_end_of_beat and @dance.is_between_beats() { @motion = :resting }
   if not @dance.has_begun() {
     @motion = :resting

@@ -48,11 +48,11 @@ test "pairs come and go only while nothing is woven" {
   app.act(:start_or_pause)
   app.advance()
   app.act(each(:add_pair, :remove_pair))
-  expect app.dance.pairs == 7 and app.refusal == :dance_has_begun
+  expect app.dance.pairs == 7 and app.notice == :dance_has_begun
 
   app.act(:new_dance)
   for _ in 0..7 { app.act(:remove_pair) }
-  expect app.dance == Dance.new(1) and app.refusal == :last_pair
+  expect app.dance == Dance.new(1) and app.notice == :last_pair
 }
 
 test "whatever was done, unwinding ends at rest on a bare pole" (steps: List<(Action, u8)>) {

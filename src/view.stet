@@ -96,7 +96,7 @@ fn figure_call(key: Key) -> Action? {
 }
 
 fn status_line(state: App) {
-  if state.refusal is some(refusal) { return ui.label(refusal.message, style: alert) }
+  if state.notice is some(notice) { return ui.label(notice.message, style: alert) }
   beat = state.dance.beats.last() else return ui.label("Press space to dance", style: strong)
   doing = match (state.motion, state.is_unwinding) {
     (:resting, false) => "Paused"
