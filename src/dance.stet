@@ -17,6 +17,8 @@ pub type Dance {
   claim @beats.size == (@now + ticks_per_beat - 1) / ticks_per_beat
   // Each beat begins where the one before it ended.
   claim every index in 0..@beats.size { @beats[index].rose_start == rose_places(@beats[..index]) }
+  // **No beat of the basket is danced with an odd number of pairs.**
+  claim every beat in @beats { beat.figure is not :basket or @pairs % 2 == 0 }
 
 // Returns how many places the roses have moved after these beats.
 fn rose_places(beats: [Beat]) -> Int {

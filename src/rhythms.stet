@@ -83,10 +83,9 @@ pub proof fn barbers_pole_keeps_roses_outside(dance: Dance, dancer: Dancer, beat
   claim goes_over(dance, dancer, beat) == (dancer.ring is :rose)
 }
 
-// With an odd number of pairs, the thorns' rhythm breaks at the rose who has no partner.
+// This holds for both rings, since a Dance only has the basket with an even number of pairs.
 pub proof fn basket_goes_over_two_under_two(dance: Dance, dancer: Dancer, beat: Size) {
   require is_run(dance, :basket, beat, 3), dancer.number < dance.pairs
-  require dancer.ring is :rose or dance.pairs % 2 == 0
 
   claim goes_over(dance, dancer, beat + 2) != goes_over(dance, dancer, beat)
 
@@ -103,7 +102,7 @@ pub proof fn basket_goes_over_two_under_two(dance: Dance, dancer: Dancer, beat: 
 // The second of a couple passes the same dancer as the first did, a beat later, on the same side.
 pub proof fn basket_couples_take_one_path(dance: Dance, first: Dancer, second: Dancer, beat: Size) {
   require is_run(dance, :basket, beat, 2), first.number < dance.pairs, second.number < dance.pairs
-  require is_couple(first, second), first.ring is :rose or dance.pairs % 2 == 0
+  require is_couple(first, second)
 
   claim partner(dance, second, beat + 1) == partner(dance, first, beat)
   claim goes_over(dance, second, beat + 1) == goes_over(dance, first, beat)
