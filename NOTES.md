@@ -1,7 +1,6 @@
 # Notes
 
 ## Open questions
-- Should the basket be refused with an odd number of pairs? No path lets both rings go over two and under two in couples then. Here it's danced anyway, with no warning, and the thorns get runs of one and three, which is against rule 6. It could be refused, or danced as plain over two, under two.
 - Should the screen ask to be widened when there are only two columns for each pair? Every crossing is right then, but nothing shows between them, so the plain weave looks like stripes. Here it asks only when there's less than a column for each ribbon.
 - May a ring that's called to stand first step into line? It stops going around at once, but a ring that was weaving is then in the inside or outside lane, and takes half a beat to step to the middle one. The other ring needs a lane on each side of it, and nobody may jump, so rule 6 is taken to allow that one step.
 - SPEC.md doesn't say what is danced when the dancers go forward again after unwinding. Here it's the figure that was called last, and not a replay of what was unwound.
@@ -13,7 +12,9 @@
 3. **No ribbon breaks.** Each ribbon follows its dancer, and one that leaves an edge of the unrolled pole carries on from the other.
 4. **Backward undoes forward.** Dancing backward gives back exactly the plait and the places that there were before, through any changes of figure.
 5. **What's woven stays woven.** Only unwinding, or starting a new dance, takes a crossing away. Nobody joins or leaves in the middle of a dance.
-6. **A figure is what it's called.** In "over two, under two", every dancer goes over two and under two, and a ring that stands still doesn't move.
+6. **A figure is what it's called.** For as long as a figure lasts, every dancer of both rings goes over and under as its name says, with any number of pairs that it's danced with. "Over three, under one" is named for the roses, so the thorns go under three and over one. A ring that stands still doesn't move.
+7. **No odd basket.** Whatever keys are pressed, in any order and however fast, no beat of the basket is danced with an odd number of pairs, even one pair.
+8. **The status line is true.** A message there is true for as long as it's shown.
 
 ## Other rules
 - The pole is cut open at the top of the view from above, and is seen from outside, so the roses' ribbons run down to the right.
@@ -22,7 +23,9 @@
 - Ribbons that touch, but whose dancers haven't begun that pass, lie side by side.
 - Reversing doesn't start or pause the dancers. Unwinding stops at the bare pole, where they rest and face forward again.
 - Space during a single beat dances on, and doesn't pause.
-- The status line names the figure that's being woven or unwound. A refusal takes its place until the next action, or until the dance begins or is all unwound. The list marks the one that was called last, and is hidden on a short screen.
+- The status line names the figure that's being woven or unwound. A refusal, or the message that the basket was replaced, takes its place until the next action, or until the dance begins or is all unwound. The list marks the one that was called last, and is hidden on a short screen.
+- With an odd number of pairs, calling the basket is refused, before a dance or during one: "The basket needs an even number of pairs." The figure that was called before stays called, and the dancers carry on.
+- If the basket is called and a pair joins or leaves, "Over two, under two" is called in its place: "No basket with odd pairs: over two instead." The basket doesn't come back until it's called again. A `+` or `-` that's refused leaves it called.
 - A dance starts with six pairs, and needs at least one. There's no upper limit, but the screen says when it's too narrow to show every ribbon.
 - Once the weaving is three quarters of the way down, the pole scrolls. All of the dance is kept, and can be unwound.
 - Recoloring changes a whole ribbon, including what's woven, and isn't undone by unwinding. A new dance keeps the colors, the pace and the figure. A new palette replaces colors that were chosen by hand.

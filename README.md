@@ -30,8 +30,10 @@ It looks best at 80 by 24 or larger, with 256 colors or more. For a first dance,
 | 3 Roses stand still | The thorns weave in and out of them, and the roses' ribbons run straight down |
 | 4 Thorns stand still | The other way around |
 | 5 Over three, under one | The roses go over three, so their ribbons cover most of the pole |
-| 6 Basket, in couples | Over two and under two, with each couple taking the same path. It needs an even number of pairs, or the thorns sometimes go over or under one or three |
+| 6 Basket, in couples | Over two and under two, with each couple taking the same path. |
 | 7 Barber's pole | The roses stay outside, and wrap the pole in a spiral |
+
+The basket is danced in couples, so it takes an even number of pairs. With an odd number, `6` is refused. If the basket is called and you add or remove a pair, the figure becomes over two, under two.
 
 ## How many dancers fit
 At 80 by 24, every dancer is in sight in the view from above with up to 24 pairs, which is also as many as the pole can show. At 60 by 20 that holds with up to 16 pairs. Dancers who are less than a cell apart are drawn side by side. In a larger crowd there may be no free cell nearby, and then one drops out of sight for a moment. That starts at about 50 pairs at 80 by 24, and 19 at 60 by 20.
@@ -61,13 +63,14 @@ These hold for any number of pairs and any sequence of figures, including after 
 - Once a dance has begun, no action but starting anew changes its record or its number of pairs. Dancing on only adds to the record, and unwinding only takes from its end.
 - Dancing on never changes which ribbon is on top where two dancers met, and changes nothing in the cloth above the last two beats.
 
-**A figure is what it's called** (src/rhythms.stet, src/app.stet)
+**A figure is what it's called** (src/rhythms.stet, src/dance.stet, src/app.stet)
 - Each beat that begins is of the figure that was called last, and in it every dancer passes one of the other ring.
-- For as long as a figure lasts, every dancer goes over and under as the table above says. In the basket with an odd number of pairs, that's proved only of the roses, since the thorns' pattern has a flaw there.
+- For as long as a figure lasts, every dancer of both rings goes over and under as the table above says.
+- Whatever you do, in any order, no beat of the basket is danced with an odd number of pairs.
 - A ring that stands doesn't go around the pole, and everyone else does. If it was weaving in the beat before, it takes half a beat to step to the middle lane, and from then on doesn't move at all.
 
 **The controls** (src/app.stet, src/dyes.stet)
-- Each action does its job and changes nothing else, and is refused only for the reason that it gives. That reason is true for as long as it's given. Picking a ribbon is proved to pick another one. That it's the next one along is only tested.
+- Each action does its job and changes nothing else, and is refused only for the reason that it gives. That reason is true for as long as it's given, and so is the message that over two has replaced the basket. Picking a ribbon is proved to pick another one. That it's the next one along is only tested.
 - A frame moves the dancers by exactly their pace. They stop by themselves only at the bare pole, or at the end of a single beat.
 
 ## What's only tested

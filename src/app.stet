@@ -53,25 +53,32 @@ pub type App {
   pub readonly texture: Texture = :satin,
   // The dancer whose ribbon is to be recolored.
   pub readonly picked: Dancer = places.dancer_at(0),
-  // Why the last action was refused, until the dance begins or is all unwound.
+  // Why the last action was refused, or why it changed the figure. That lasts until the dance
+  // begins or is all unwound.
   pub readonly notice: Notice? = none,
 }
   // The dancers face forward again once there's nothing left to unwind.
   claim if @is_unwinding { @dance.now > 0 }
   // The picked dancer is one of those who are there.
   claim @picked.number < @dance.pairs
+  // The basket is only called with an even number of pairs.
+  claim if @called is :basket { @dance.pairs % 2 == 0 }
   // The notice is still true.
   claim match @notice {
     none => true
     some(:nothing_woven) => @dance.now == 0
     some(:dance_has_begun) => @dance.now > 0
     some(:last_pair) => @dance.pairs == 1
+    some(:basket_refused) => @dance.pairs % 2 == 1
+    some(:basket_replaced) => @dance.pairs % 2 == 1 and @called is :over_two
   }
 
 pub table Notice  | message: Str {
   nothing_woven   | "There's nothing to unwind yet."
   dance_has_begun | "Pairs change before a dance: n starts anew."
   last_pair       | "It takes two to dance."
+  basket_refused  | "The basket needs an even number of pairs."
+  basket_replaced | "No basket with odd pairs: over two instead."
 }
 
 pub fn App.new(texture: Texture = :satin) -> App {
@@ -83,6 +90,7 @@ fn App.reason_to_refuse(self, action: Action) -> Notice? {
     :turn_around if not @dance.has_begun() => :nothing_woven
     :add_pair | :remove_pair if @dance.has_begun() => :dance_has_begun
     :remove_pair if @dance.pairs == 1 => :last_pair
+    :call(figure) if not figure.suits(@dance.pairs) => :basket_refused
     else => none
   }
 }
@@ -103,6 +111,8 @@ pub fn App.act(edit self, action: Action) {
     :turn_around if old @dance.now == 0 => some(Notice.nothing_woven)
     :add_pair | :remove_pair if old @dance.now > 0 => some(Notice.dance_has_begun)
     :remove_pair if old @dance.pairs == 1 => some(Notice.last_pair)
+    :add_pair | :remove_pair if old @called is :basket => some(Notice.basket_replaced)
+    :call(:basket) if @dance.pairs % 2 == 1 => some(Notice.basket_refused)
     else => none
   }
 
@@ -125,7 +135,13 @@ pub fn App.act(edit self, action: Action) {
     else => @pace == old @pace
   }
 
-  claim @called == if action is :call(figure) { figure } else { old @called }
+  claim @called == match action {
+    :call(:basket) if @dance.pairs % 2 == 1 => old @called
+    :call(figure) => figure
+    :add_pair | :remove_pair if old @dance.now == 0 and old @called is :basket => Figure.over_two
+    else => old @called
+  }
+
   claim (@texture != old @texture) == (action is :switch_texture)
   claim match action {
     :pick(way) => @picked == neighbor(@dance, old @picked, way) and @picked != old @picked
@@ -165,6 +181,12 @@ pub fn App.act(edit self, action: Action) {
       @motion = :resting
       @is_unwinding = false
     }
+  }
+
+  // A pair that joined or left may have made the number odd.
+  if not @called.suits(@dance.pairs) {
+    @called = :over_two
+    @notice = :basket_replaced
   }
 }
 

@@ -39,6 +39,8 @@ pub spec fn Dance.continues(self, earlier: Dance) -> Bool {
 
 // Dances one tick. A beat that's under way keeps its figure, so `called` waits for the next one.
 pub fn Dance.step_forward(edit self, called: Figure) {
+  proved require called.suits(@pairs)
+
   claim @now == old @now + 1 and @pairs == old @pairs
   claim @beats[..(old @beats).size] == old @beats
   claim if @beats.size > (old @beats).size { @beats.last()?.figure == some(called) }
@@ -63,6 +65,8 @@ pub fn Dance.step_back(edit self) {
 
 // **Backward undoes forward,** from any moment of any dance, whatever is called at each tick.
 pub fn unwinds_exactly(start: Dance, calls: [Figure]) -> Bool {
+  proved require every called in calls { called.suits(start.pairs) }
+
   claim result
 
   var dance = start

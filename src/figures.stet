@@ -14,6 +14,9 @@ pub table Figure | title: Str              | standing: Ring? {
   barbers_pole   | "Barber's pole"         | none
 }
 
+// Returns whether this many pairs can dance the figure. The basket leaves nobody out of a couple.
+pub fn Figure.suits(self, pairs: Size) -> Bool { self is not :basket or pairs % 2 == 0 }
+
 // Returns how many places a ring moves in a beat. Two dancers who pass trade places, so if one
 // ring stands, the other has to go twice as far.
 pub fn Figure.stride(self, ring: Ring) -> Size {

@@ -8,17 +8,18 @@ type FewPairs = Size where 1 <= it <= 6
 
 // Plays the spells a tick at a time. Also returns the figure that each beat should have.
 fn played(pairs: FewPairs, spells: [Spell]) -> (Dance, List<Figure>) {
-  var app = App.new(), figures = List<Figure>(), now = 0
+  var app = App.new(), figures = List<Figure>(), now = 0, called = Figure.over_one
   while app.dance.pairs > pairs { app.act(:remove_pair) }
   while app.pace is not :stately { app.act(:slower) }
   for spell in spells {
     app.act(:call(spell.called))
+    if spell.called is not :basket or pairs % 2 == 0 { called = spell.called }
     if app.is_unwinding != spell.is_backward { app.act(:turn_around) }
     if app.motion is :resting { app.act(:start_or_pause) }
     for _ in 0..if spell.is_backward { min(Int(spell.ticks), now) } else { Int(spell.ticks) } {
       app.advance()
       now += if spell.is_backward { -1 } else { 1 }
-      if now > figures.size * ticks_per_beat { figures.push(spell.called) }
+      if now > figures.size * ticks_per_beat { figures.push(called) }
       figures.truncate(now.ceil_div(ticks_per_beat))
     }
   }
