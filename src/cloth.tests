@@ -68,7 +68,7 @@ test "dancing on leaves the cloth as it was, above the last two beats" (
 }
 
 test "below the weaving, each ribbon hangs down to its own dancer" {
-  dance = history.danced(3, [:over_one, :roses_stand, :basket])
+  dance = history.danced(each(3, 4), [:over_one, :roses_stand, :basket])
   for dancer in places.dancers(dance) {
     at = bearing(dance, dancer, dance.now)
     expect strand_at(dance, dance.now + 500, at) == Strand { dancer, across: 0, dip: 0 }

@@ -1,8 +1,13 @@
+// Dances one tick of the figure, or of over two if the figure doesn't suit this many pairs.
+pub fn step(edit dance: Dance, figure: Figure) {
+  dance.step_forward(if figure.suits(dance.pairs) { figure } else { :over_two })
+}
+
 // Returns a dance of one whole beat for each of these figures.
 pub fn danced(pairs: Pairs, figures: [Figure]) -> Dance {
   var dance = Dance.new(pairs)
   for figure in figures {
-    for _ in 0..ticks_per_beat { dance.step_forward(figure) }
+    for _ in 0..ticks_per_beat { step(edit dance, figure) }
   }
 
   dance

@@ -56,7 +56,7 @@ test "at every tick, each dancer has a cell of their own, at or beside where the
   var dance = Dance.new(pairs)
   for figure in history.every_change() {
     for _ in 0..ticks_per_beat {
-      dance.step_forward(figure)
+      history.step(edit dance, figure)
       marks = ground.marks(dance)
       expect marks.size == 2 * pairs and Set.of(marks.values()).size == 2 * pairs
       for cell, dancer in marks {
@@ -73,7 +73,7 @@ test "of two who pass, the outside dancer is drawn farther from the pole, in eve
   ground = Ground.new(columns, rows)
   var dance = Dance.new(pairs), passes = 0
   for figure in history.every_change() {
-    for _ in 0..places.half_beat { dance.step_forward(figure) }
+    for _ in 0..places.half_beat { history.step(edit dance, figure) }
     marks = ground.marks(dance)
     for outer_cell, outer in marks {
       for inner_cell, inner in marks {
@@ -86,7 +86,7 @@ test "of two who pass, the outside dancer is drawn farther from the pole, in eve
       }
     }
 
-    for _ in 0..places.half_beat { dance.step_forward(figure) }
+    for _ in 0..places.half_beat { history.step(edit dance, figure) }
   }
 
   expect passes == pairs * dance.beats.size

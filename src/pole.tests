@@ -97,7 +97,10 @@ const sizes: List<(Int, Int)> = [(13, 5), (31, 8), (48, 20), (53, 11), (97, 30)]
 // Every figure in turn, which is long enough to scroll at most sizes.
 fn medley(pairs: Pairs, ticks: Size) -> Dance {
   var dance = Dance.new(pairs)
-  for tick in 0..ticks { dance.step_forward(Figure.all[tick / 100 % Figure.all.size]) }
+  for tick in 0..ticks {
+    history.step(edit dance, Figure.all[tick / 100 % Figure.all.size])
+  }
+
   dance
 }
 
@@ -208,7 +211,7 @@ test "each crossing shows the outside ribbon, in both textures, before and after
   var dance = Dance.new(pairs)
   for figure in history.every_change() {
     // This is out of step with the beat, so the picture is seen at every stage of a pass.
-    for _ in 0..ticks_per_beat + 1 { dance.step_forward(figure) }
+    for _ in 0..ticks_per_beat + 1 { history.step(edit dance, figure) }
     expect checked_crossings(dance, size, texture) >= pairs
   }
 
@@ -242,12 +245,12 @@ test "with two columns for a pair, the loose ribbons stay in sight as their danc
 }
 
 test "at every tick, each ribbon is painted all the way from the weaving down to its dancer" {
-  (pairs, columns_per_pair, texture) = (each(1, 5), each(2..=9), each(Texture.all))
+  (pairs, columns_per_pair, texture) = (each(1, 2, 5), each(2..=9), each(Texture.all))
   size = (pairs * columns_per_pair, 16)
   var dance = Dance.new(pairs)
   for figure in [Figure.over_one, :roses_stand, :basket, :thorns_stand] {
     for _ in 0..ticks_per_beat {
-      dance.step_forward(figure)
+      history.step(edit dance, figure)
       expect_loose_ribbons(dance, size, texture)
     }
   }
