@@ -38,7 +38,7 @@ The basket is danced in couples, so it takes an even number of pairs. With an od
 ## How many dancers fit
 At 80 by 24, every dancer is in sight in the view from above with up to 24 pairs, which is also as many as the pole can show. At 60 by 20 that holds with up to 16 pairs. Dancers who are less than a cell apart are drawn side by side. In a larger crowd there may be no free cell nearby, and then one drops out of sight for a moment. That starts at about 50 pairs at 80 by 24, and 19 at 60 by 20.
 
-With only two columns for each pair, as with 17 to 24 pairs at 80 by 24, the crossings fill the pole and nothing shows between them. The plain weave then looks like stripes, and the barber's pole hides the thorns' ribbons altogether.
+With only two columns for each pair, as with 17 to 24 pairs at 80 by 24, the crossings fill the pole and nothing shows between them. The plain weave then looks like stripes, and the barber's pole hides the thorns' ribbons altogether. So while nothing is woven, the status line asks you to widen the window. You can still dance.
 
 ## What's proved
 These hold for any number of pairs and any sequence of figures, including after unwinding.
@@ -69,9 +69,10 @@ These hold for any number of pairs and any sequence of figures, including after 
 - Whatever you do, in any order, no beat of the basket is danced with an odd number of pairs.
 - A ring that stands doesn't go around the pole, and everyone else does. If it was weaving in the beat before, it takes half a beat to step to the middle lane, and from then on doesn't move at all.
 
-**The controls** (src/app.stet, src/dyes.stet)
+**The controls** (src/app.stet, src/dyes.stet, src/pole.stet)
 - Each action does its job and changes nothing else, and is refused only for the reason that it gives. That reason is true for as long as it's given, and so is the message that over two has replaced the basket. Picking a ribbon is proved to pick another one. That it's the next one along is only tested.
 - A frame moves the dancers by exactly their pace. They stop by themselves only at the bare pole, or at the end of a single beat.
+- The weave counts as hidden just when the pole has two columns for each pair. That the status line then asks for a wider window is only tested.
 
 ## What's only tested
 - Which ribbon shows at the cloth's other points, such as along a ribbon's edges and where two touch before their dancers have met, against a slow model that just watches the dancers.

@@ -25,6 +25,10 @@ data Window { left: Int, columns: Size, circumference: Int, beat_height: Int, to
 // Returns whether there are more ribbons than columns, so that some can't be seen.
 fn is_crowded(dance: Dance, room: Size) -> Bool { 2 * dance.pairs > room }
 
+// Returns whether each pair gets just two columns. The crossings then fill the pole, and the plain
+// weave looks like stripes.
+pub fn hides_weave(dance: Dance, room: Size) -> Bool { room / dance.pairs == 2 }
+
 fn Window.new(dance: Dance, room: Size, rows: Size) -> Window {
   // Giving every pair the same whole number of columns keeps the weave even.
   columns = if is_crowded(dance, room) { room } else { room / dance.pairs * dance.pairs }
@@ -137,6 +141,11 @@ pub proof fn window_fits(dance: Dance, room: Size, rows: Size) {
 
   spec window = Window.new(dance, room, rows)
   claim 0 <= window.left and window.left + window.columns <= room and 2 * window.columns > room
+}
+
+// The weave is said to be hidden just when the pole that's drawn has two columns for each pair.
+pub proof fn weave_is_hidden_at_two_columns(dance: Dance, room: Size, rows: Size) {
+  claim hides_weave(dance, room) == (Window.new(dance, room, rows).columns == 2 * dance.pairs)
 }
 
 // **The columns cover exactly one lap.** They go around the pole in steps that are as even as whole

@@ -60,8 +60,8 @@ pub fn show(edit state: App, can_shade: Bool) {
 
   ui.row(height: :fill, gap: 2, () => {
     ui.column(width: :percent(side_percent), () => side_panel(state))
-    ui.column(width: :fill, () => {
-      status_line(state)
+    ui.with_size((columns, _) => {
+      status_line(state, columns)
       ui.canvas(
         (edit frame) => pole.draw(
           edit frame,
@@ -95,8 +95,12 @@ fn figure_call(key: Key) -> Action? {
   :call(try Figure.all.get(Int(try char.to_digit(10)) - 1))
 }
 
-fn status_line(state: App) {
+fn status_line(state: App, pole_room: Size) {
   if state.notice is some(notice) { return ui.label(notice.message, style: alert) }
+  if not state.dance.has_begun() and pole.hides_weave(state.dance, pole_room) {
+    return ui.label("Widen the window to see the weave.", style: alert)
+  }
+
   beat = state.dance.beats.last() else return ui.label("Press space to dance", style: strong)
   doing = match (state.motion, state.is_unwinding) {
     (:resting, false) => "Paused"

@@ -136,6 +136,48 @@ test "a pair that joins just before the first step turns the basket into over tw
   player.expect_after("", ["7 pairs", "Weaving · beat 1 · Over two, under two"], frames: 1)
 }
 
+const weave_hidden = "Widen the window to see the weave."
+
+test "until the dance begins, the status line asks for room to see the weave" {
+  var player = Player.new()
+  player.expect_after("+".repeat(10), ["16 pairs", "Press space to dance"])
+  player.expect_after("+", ["17 pairs", weave_hidden])
+  player.session.resize((100, 24))
+  player.expect_after("", ["Press space to dance"])
+  player.session.resize((80, 24))
+  player.expect_after("", [weave_hidden])
+  player.expect_after(".", ["Paused · beat 1 · Over one, under one"], frames: 20)
+  player.expect_after(each("n", "r."), [weave_hidden], frames: 20)
+}
+
+test "with fewer than two columns for a pair, only the pole asks for room" {
+  var player = Player.new()
+  player.expect_after("+".repeat(18), ["24 pairs", weave_hidden])
+  player.expect_after("+", ["25 pairs", "Press space to dance", "to see every ribbon."])
+}
+
+test "a notice comes before the request for room" {
+  (keys, notice) = each(("r", "nothing to unwind"), ("+6", basket_refused), ("6+", basket_replaced))
+  var player = Player.new()
+  player.expect_after("+".repeat(12), [weave_hidden])
+  player.expect_after(keys, [notice])
+  expect not player.look().text().contains(weave_hidden)
+  player.expect_after("1", [weave_hidden])
+}
+
+test "at any width, it asks for room just when two columns are painted for each pair" {
+  pairs = each(6, 13, 17, 24, 31)
+  var player = Player.new()
+  _ = player.play("+".repeat(pairs - 6))
+  for columns in 60..=160 {
+    player.session.resize((columns, 12))
+    screen = player.look()
+    painted = screen.text().lines()[1].count("▀")
+    expect screen.text().contains(weave_hidden) == (painted == 2 * pairs)
+    expect screen.text().contains("Press space to dance") == (painted != 2 * pairs)
+  }
+}
+
 // The keys as README.md lists them. What each action does is claimed in app.stet.
 const listed_keys: List<(Text, Action)> = [
   (" ", :start_or_pause),
