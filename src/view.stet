@@ -60,8 +60,8 @@ pub fn show(edit state: App, can_shade: Bool) {
 
   ui.row(height: :fill, gap: 2, () => {
     ui.column(width: :percent(side_percent), () => side_panel(state))
-    ui.with_size((columns, _) => {
-      status_line(state, columns)
+    ui.column(width: :fill, () => {
+      ui.with_size(height: :fit, (columns, _) => status_line(state, columns))
       ui.canvas(
         (edit frame) => pole.draw(
           edit frame,

@@ -277,6 +277,11 @@ test "it draws at any size, with few dancers or many" {
   expect player.state.dance.now == 9
 }
 
+test "on a very short screen, the status line keeps its row" {
+  var player = Player.new(each((80, 2), (60, 3), (40, 5)))
+  player.expect_after("", ["Press space to dance"])
+}
+
 test "the screen shows the pairs and the pace as they change" {
   var player = Player.new()
   expect player.look().text().contains("6 pairs") and player.look().text().contains("walking")
