@@ -30,7 +30,7 @@ It looks best at 80 by 24 or larger, with 256 colors or more. For a first dance,
 | 3 Roses stand still | The thorns weave in and out of them, and the roses' ribbons run straight down |
 | 4 Thorns stand still | The other way around |
 | 5 Over three, under one | The roses go over three, so their ribbons cover most of the pole |
-| 6 Basket, in couples | Over two and under two, with each couple taking the same path. |
+| 6 Basket, in couples | Over two and under two, with each couple taking the same path |
 | 7 Barber's pole | The roses stay outside, and wrap the pole in a spiral |
 
 The basket is danced in couples, so it takes an even number of pairs. With an odd number, `6` is refused. If the basket is called and you add or remove a pair, the figure becomes over two, under two.
@@ -66,7 +66,7 @@ These hold for any number of pairs and any sequence of figures, including after 
 **A figure is what it's called** (src/rhythms.stet, src/dance.stet, src/app.stet)
 - Each beat that begins is of the figure that was called last, and in it every dancer passes one of the other ring.
 - For as long as a figure lasts, every dancer of both rings goes over and under as the table above says.
-- Whatever you do, in any order, no beat of the basket is danced with an odd number of pairs.
+- Whatever you do, in any order and however fast, no beat of the basket is danced with an odd number of pairs.
 - A ring that stands doesn't go around the pole, and everyone else does. If it was weaving in the beat before, it takes half a beat to step to the middle lane, and from then on doesn't move at all.
 
 **The controls** (src/app.stet, src/dyes.stet, src/pole.stet)
