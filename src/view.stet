@@ -104,7 +104,7 @@ fn status_line(state: App, pole_room: Size) {
   beat = state.dance.beats.last() else return ui.label("Press space to dance", style: strong)
   doing = match (state.motion, state.is_unwinding) {
     (:resting, false) => "Paused"
-    (:resting, true) => "Paused, reversed"
+    (:resting, true) => "Reversed"
     (_, false) => "Weaving"
     (_, true) => "Unwinding"
   }

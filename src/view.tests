@@ -38,7 +38,7 @@ test "the status follows the dance forward and back through a change of figure" 
   expect player.play("3", 32).text().contains("Weaving · beat 4 · Roses stand still")
   expect player.play("r", 16).text().contains("Unwinding · beat 3 · Roses stand still")
   expect player.play("", 32).text().contains("Unwinding · beat 1 · Over one, under one")
-  expect player.play(" ", 32).text().contains("Paused, reversed · beat 1")
+  expect player.play(" ", 32).text().contains("Reversed · beat 1")
   expect player.play(" ", 32).text().contains("Press space to dance")
 }
 
