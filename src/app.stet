@@ -1,11 +1,9 @@
 // What the user can do to a dance. This module knows nothing about keys or the screen.
-import ./dance { Dance, ticks_per_beat }
+import ./dance { Dance, starting_pairs, ticks_per_beat }
 import ./dyes { Wardrobe }
 import ./figures { Figure }
 import ./places { Dancer }
 import ./pole { Texture }
-
-const starting_pairs = 6
 
 // The dancers move this often.
 pub const frame_time = 40ms

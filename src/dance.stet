@@ -2,6 +2,7 @@
 import ./figures { Figure }
 
 pub const ticks_per_beat = 48
+pub const starting_pairs = 6
 
 pub type Pairs = Size where it >= 1
 

@@ -28,6 +28,9 @@ pub fn Dye.rgb(self) -> Rgb {
   Rgb { red: u8.wrap(@hex >> 16), green: u8.wrap(@hex >> 8), blue: u8.wrap(@hex) }
 }
 
+// A ring's dyes start at its first dancer, and repeat.
+pub type Dyes = List<Dye> where it.size > 0
+
 // Each ring repeats its list. A ring's dyes are all warm or all cool, or all light or all dark, so
 // that the crossings stand out.
 pub table Palette | title: Str   | roses: List<Dye>                                   | thorns: List<Dye> {

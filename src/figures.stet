@@ -14,6 +14,9 @@ pub table Figure | title: Str              | standing: Ring? {
   barbers_pole   | "Barber's pole"         | none
 }
 
+// Returns the digit that calls the figure, and that stands for it on a card.
+pub fn Figure.key(self) -> Int { Int(self) + 1 }
+
 // Returns whether this many pairs can dance the figure. The basket leaves nobody out of a couple.
 pub fn Figure.suits(self, pairs: Size) -> Bool { self is not :basket or pairs % 2 == 0 }
 

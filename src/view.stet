@@ -148,10 +148,10 @@ fn label_corners(edit frame: Frame, state: App) {
 }
 
 fn figure_menu(state: App) {
-  for index, figure in Figure.all {
+  for figure in Figure.all {
     is_called = figure == state.called
     mark = if is_called { "▸" } else { " " }
-    ui.label("{mark}{index + 1} {figure.title}", style: if is_called { strong } else { muted })
+    ui.label("{mark}{figure.key()} {figure.title}", style: if is_called { strong } else { muted })
   }
 }
 

@@ -1,0 +1,98 @@
+// A dance card, and the text that it's kept as.
+import ./dance { Pairs, starting_pairs }
+import ./dyes { Dye, Dyes }
+import ./figures { Figure }
+
+// These limit a card's file, and not a dance.
+const most_pairs = 1000
+const most_beats = 100_000
+
+// Some Windows editors begin a file with this.
+const byte_order_mark = "\u{feff}"
+
+// `figures` has one for each beat. A ring with no dyes wears the first palette's.
+pub data Card {
+  pairs: Pairs = starting_pairs,
+  roses: Dyes? = none,
+  thorns: Dyes? = none,
+  figures: List<Figure> = [],
+}
+
+pub table Fault  | message: Str {
+  unknown_line   | "expected pairs, roses, thorns or figure"
+  repeated       | "pairs, roses and thorns come once each at most"
+  after_figures  | "pairs, roses and thorns come before the figures"
+  bad_pairs      | "expected a number of pairs from 1 to 1,000"
+  no_dyes        | "expected at least one color"
+  unknown_dye    | "there's no such color"
+  bad_figure     | "expected a line such as: figure 1 for 4"
+  unknown_figure | "a figure's key is from 1 to 7"
+  no_beats       | "a figure needs at least one beat"
+  too_many_beats | "a card has at most 100,000 beats in all"
+  odd_basket     | "the basket needs an even number of pairs"
+  no_figures     | "a card needs at least one figure"
+}
+
+// `line` counts from 1, and is none if no one line is at fault.
+pub data BadCard { fault: Fault, line: Int? }
+
+// This takes bytes, since a comment needn't be UTF-8.
+pub fn parse(text: [u8]) -> Card {
+  claim if succeeds { result.pairs <= 1000 and 1 <= result.figures.size <= 100_000 }
+  claim if succeeds { result.pairs % 2 == 0 or not result.figures.has(:basket) }
+
+  var draft = Draft {}
+  for index, line in (text.strip_prefix(byte_order_mark) else text).lines() {
+    words = line.words().list()
+    if words.is_empty() or words[0].starts_with("#") { continue }
+    draft.add_line(words[0].utf8_lossy(), words[1..]) catch fault {
+      fail BadCard { fault, line: index + 1 }
+    }
+  }
+
+  if draft.card.figures.is_empty() { fail BadCard { fault: :no_figures, line: none } }
+  draft.card
+}
+
+// A card that's being read.
+type Draft { card: Card = Card {}, has_pairs: Bool = false }
+  claim @card.pairs <= most_pairs and @card.figures.size <= most_beats
+  claim every figure in @card.figures { figure.suits(@card.pairs) }
+
+fn Draft.add_line(edit self, keyword: Str, values: [[u8]]) {
+  match keyword {
+    "figure" => @add_figure(values)
+    "pairs" | "roses" | "thorns" if not @card.figures.is_empty() => fail Fault.after_figures
+    "pairs" if not @has_pairs => {
+      @card.pairs = parse_pairs(values)
+      @has_pairs = true
+    }
+    "roses" if @card.roses is none => @card.roses = parse_dyes(values)
+    "thorns" if @card.thorns is none => @card.thorns = parse_dyes(values)
+    "pairs" | "roses" | "thorns" => fail Fault.repeated
+    else => fail Fault.unknown_line
+  }
+}
+
+fn Draft.add_figure(edit self, values: [[u8]]) {
+  [key, "for", count] = values else fail Fault.bad_figure
+  figure =
+    Figure.all.first_where(each => key == "{each.key()}".bytes) else fail Fault.unknown_figure
+  beats = count.parse_size_clamped() else fail Fault.bad_figure
+  if beats == 0 { fail Fault.no_beats }
+  if beats > most_beats - @card.figures.size { fail Fault.too_many_beats }
+  if not figure.suits(@card.pairs) { fail Fault.odd_basket }
+  @card.figures.grow_by(beats, figure)
+}
+
+fn parse_pairs(values: [[u8]]) -> Pairs {
+  [count] = values else fail Fault.bad_pairs
+  pairs = count.parse_digits(10) else fail Fault.bad_pairs
+  if not (1 <= pairs <= most_pairs) { fail Fault.bad_pairs }
+  pairs
+}
+
+fn parse_dyes(names: [[u8]]) -> Dyes {
+  if names.is_empty() { fail Fault.no_dyes }
+  names.map(name => Dye.from_name(name.utf8_lossy()) else fail Fault.unknown_dye)
+}
