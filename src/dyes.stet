@@ -42,13 +42,25 @@ pub table Palette | title: Str   | roses: List<Dye>                             
   gingham         | "Gingham"    | [:blue, :white]                                    | [:sky, :white]
 }
 
-pub type Wardrobe { pub readonly palette: Palette = :festival, recolored: Map<Dancer, Dye> = Map() }
+// `roses` and `thorns` are a card's dyes, which are worn in place of the palette's.
+pub type Wardrobe {
+  pub readonly palette: Palette = :festival,
+  roses: Dyes? = none,
+  thorns: Dyes? = none,
+  recolored: Map<Dancer, Dye> = Map(),
+}
 
-pub fn Wardrobe.new() -> Wardrobe { Wardrobe {} }
+pub fn Wardrobe.new(take roses: Dyes? = none, take thorns: Dyes? = none) -> Wardrobe {
+  Wardrobe { roses, thorns }
+}
 
 pub fn Wardrobe.dye(self, dancer: Dancer) -> Dye {
   if @recolored.get(dancer) is some(chosen) { return chosen }
-  dyes = if dancer.ring is :rose { @palette.roses } else { @palette.thorns }
+  dyes = match dancer.ring {
+    :rose => @roses else @palette.roses
+    :thorn => @thorns else @palette.thorns
+  }
+
   dyes[dancer.number % dyes.size]
 }
 
@@ -69,7 +81,7 @@ pub fn Wardrobe.spread_dye(edit self, dancer: Dancer, pairs: Size) {
   for number in 0..pairs { @set_dye(Dancer { ring: dancer.ring, number }, dye) }
 }
 
-// A new palette recolors every ribbon, including those that were chosen by hand.
+// A new palette recolors every ribbon, including those that were chosen by hand or by a card.
 pub fn Wardrobe.next_palette(edit self) {
   claim is_next_palette(old self, self)
 
@@ -93,5 +105,8 @@ pub spec fn is_spread(before: Wardrobe, after: Wardrobe, dancer: Dancer, pairs: 
 
 // The palette is the next one, and no dye is left from before.
 pub spec fn is_next_palette(before: Wardrobe, after: Wardrobe) -> Bool {
-  Int(after.palette) == (Int(before.palette) + 1) % Palette.all.size and after.recolored.is_empty()
+  Int(after.palette) == (Int(before.palette) + 1) % Palette.all.size
+    and after.recolored.is_empty()
+    and after.roses is none
+    and after.thorns is none
 }
