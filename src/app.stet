@@ -1,8 +1,10 @@
 // What the user can do to a dance. This module knows nothing about keys or the screen.
+import ./cards { Card }
 import ./dance { Dance, starting_pairs, ticks_per_beat }
 import ./dyes { Wardrobe }
 import ./figures { Figure }
 import ./places { Dancer }
+import ./plans { Plan, as_danced }
 import ./pole { Texture }
 
 // The dancers move this often.
@@ -43,7 +45,7 @@ pub type Action =
 
 pub type App {
   pub readonly dance: Dance,
-  pub readonly called: Figure = :over_one,
+  pub readonly plan: Plan = :called(:over_one),
   pub readonly motion: Motion = :resting,
   pub readonly is_unwinding: Bool = false,
   pub readonly pace: Pace = :walking,
@@ -60,7 +62,14 @@ pub type App {
   // The picked dancer is one of those who are there.
   claim @picked.number < @dance.pairs
   // The basket is only called with an even number of pairs.
-  claim if @called is :basket { @dance.pairs % 2 == 0 }
+  claim if @plan is :called(:basket) { @dance.pairs % 2 == 0 }
+  // **In step with the card.** Every beat is the card's, and nobody dances past its end.
+  claim if @plan is :card(figures) {
+    @dance.beats.size <= figures.size and every index in 0..@dance.beats.size {
+      @dance.beats[index].figure == as_danced(figures[index], @dance.pairs)
+    }
+  }
+  claim if is_at_end(@plan, @dance) and not @is_unwinding { @motion is :resting }
   // The notice is still true.
   claim match @notice {
     none => true
@@ -68,7 +77,9 @@ pub type App {
     some(:dance_has_begun) => @dance.now > 0
     some(:last_pair) => @dance.pairs == 1
     some(:basket_refused) => @dance.pairs % 2 == 1
-    some(:basket_replaced) => @dance.pairs % 2 == 1 and @called is :over_two
+    some(:basket_replaced) => @dance.pairs % 2 == 1
+      and (@plan is :called(:over_two) or (@plan is :card(figures) and figures.has(:basket)))
+    some(:card_ended) => is_at_end(@plan, @dance) and not @is_unwinding
   }
 
 pub table Notice  | message: Str {
@@ -77,14 +88,39 @@ pub table Notice  | message: Str {
   last_pair       | "It takes two to dance."
   basket_refused  | "The basket needs an even number of pairs."
   basket_replaced | "No basket with odd pairs: over two instead."
+  card_ended      | "The card has ended: call a figure to go on."
+}
+
+spec fn is_at_end(plan: Plan, dance: Dance) -> Bool {
+  plan is :card(figures) and dance.now == figures.size * ticks_per_beat
 }
 
 pub fn App.new(texture: Texture = :satin) -> App {
   App { dance: Dance.new(starting_pairs), texture }
 }
 
+pub fn App.following(card: Card, texture: Texture = :satin) -> App {
+  claim result.dance == Dance.new(card.pairs) and result.motion is :resting
+  claim result.plan == :card(card.figures)
+
+  wardrobe = Wardrobe.new(card.roses, card.thorns)
+  App { dance: Dance.new(card.pairs), plan: :card(card.figures), wardrobe, texture }
+}
+
+// Returns the figure of the next beat to begin, or the card's last if none is left.
+pub fn App.next_figure(self) -> Figure { @plan.figure(@dance.beats.size, @dance.pairs) }
+
+// Returns whether the dancers face forward at the end of a card.
+pub fn App.is_finished(self) -> Bool {
+  claim result == (is_at_end(@plan, @dance) and not @is_unwinding)
+
+  :card(figures) = @plan else return false
+  not @is_unwinding and @dance.is_between_beats() and @dance.beats.size == figures.size
+}
+
 fn App.reason_to_refuse(self, action: Action) -> Notice? {
   match action {
+    :start_or_pause | :one_beat if @is_finished() => :card_ended
     :turn_around if not @dance.has_begun() => :nothing_woven
     :add_pair | :remove_pair if @dance.has_begun() => :dance_has_begun
     :remove_pair if @dance.pairs == 1 => :last_pair
@@ -106,15 +142,18 @@ pub fn App.act(edit self, action: Action) {
   }
 
   claim @notice == match action {
+    :start_or_pause | :one_beat if (old self).is_finished() => some(Notice.card_ended)
     :turn_around if old @dance.now == 0 => some(Notice.nothing_woven)
     :add_pair | :remove_pair if old @dance.now > 0 => some(Notice.dance_has_begun)
     :remove_pair if old @dance.pairs == 1 => some(Notice.last_pair)
-    :add_pair | :remove_pair if old @called is :basket => some(Notice.basket_replaced)
+    :add_pair | :remove_pair if (old @plan).has_basket() and @dance.pairs % 2 == 1 =>
+      some(Notice.basket_replaced)
     :call(:basket) if @dance.pairs % 2 == 1 => some(Notice.basket_refused)
     else => none
   }
 
   claim match action {
+    :start_or_pause | :one_beat | :turn_around if @is_finished() => @motion is :resting
     :start_or_pause => @motion == if old @motion is :dancing { :resting } else { :dancing }
     :one_beat => @motion is :to_end_of_beat
     :new_dance => @motion is :resting
@@ -133,11 +172,12 @@ pub fn App.act(edit self, action: Action) {
     else => @pace == old @pace
   }
 
-  claim @called == match action {
-    :call(:basket) if @dance.pairs % 2 == 1 => old @called
-    :call(figure) => figure
-    :add_pair | :remove_pair if old @dance.now == 0 and old @called is :basket => Figure.over_two
-    else => old @called
+  claim match action {
+    :call(:basket) if @dance.pairs % 2 == 1 => @plan == old @plan
+    :call(figure) => @plan == :called(figure)
+    :add_pair | :remove_pair if old @dance.now == 0 and old @plan is :called(:basket) =>
+      @plan == :called(:over_two)
+    else => @plan == old @plan
   }
 
   claim (@texture != old @texture) == (action is :switch_texture)
@@ -160,10 +200,13 @@ pub fn App.act(edit self, action: Action) {
   match action {
     :start_or_pause => @motion = if @motion is :dancing { :resting } else { :dancing }
     :one_beat => @motion = :to_end_of_beat
-    :turn_around => @is_unwinding = not @is_unwinding
+    :turn_around => {
+      @is_unwinding = not @is_unwinding
+      if @is_finished() { @motion = :resting }
+    }
     :faster => @pace = Pace.all[min(Int(@pace) + 1, Pace.all.size - 1)]
     :slower => @pace = Pace.all[max(Int(@pace) - 1, 0)]
-    :call(figure) => @called = figure
+    :call(figure) => @plan = :called(figure)
     :add_pair => @dance = Dance.new(@dance.pairs + 1)
     :remove_pair => {
       @dance = Dance.new(@dance.pairs - 1)
@@ -181,9 +224,11 @@ pub fn App.act(edit self, action: Action) {
     }
   }
 
-  // A pair that joined or left may have made the number odd.
-  if not @called.suits(@dance.pairs) {
-    @called = :over_two
+  // A pair that joined or left may have made the number odd. A card keeps its baskets for later.
+  if action is :add_pair | :remove_pair
+      and not Figure.basket.suits(@dance.pairs)
+      and @plan.has_basket() {
+    if @plan is :called(_) { @plan = :called(:over_two) }
     @notice = :basket_replaced
   }
 }
@@ -214,14 +259,20 @@ pub fn App.advance(edit self) {
   }
 
   // The dancers go as far as they're due to, and each beat that they begin is of the called figure.
+  // The claim on App says what a card's beats are.
   claim @dance.now == old @dance.now + ticks_due(old self) * if old @is_unwinding { -1 } else { 1 }
-  claim every index in (old @dance.beats).size..@dance.beats.size {
-    @dance.beats[index].figure == @called
+  claim if @plan is :called(figure) {
+    every index in (old @dance.beats).size..@dance.beats.size {
+      @dance.beats[index].figure == figure
+    }
   }
 
-  // They stop by themselves at the bare pole, or at the end of a single beat, and nowhere else.
+  // They stop by themselves at the bare pole, or at the end of a card or a single beat, and
+  // nowhere else.
   claim @is_unwinding == (old @is_unwinding and @dance.now > 0)
-  claim if @dance.now == 0 or (old @motion is :to_end_of_beat and @dance.is_between_beats()) {
+  claim if @dance.now == 0
+      or @is_finished()
+      or (old @motion is :to_end_of_beat and @dance.is_between_beats()) {
     @motion is :resting
   } else {
     @motion == old @motion
@@ -257,14 +308,16 @@ pub spec fn ticks_due(app: App) -> Int {
     :dancing => app.pace.ticks_per_frame
   }
 
-  if app.is_unwinding { min(wanted, now) } else { wanted }
+  if app.is_unwinding { return min(wanted, now) }
+  if app.plan is :card(figures) { min(wanted, figures.size * ticks_per_beat - now) } else { wanted }
 }
 
 fn App.step(edit self) {
   had_begun = @dance.has_begun()
-  if @is_unwinding { @dance.step_back() } else { @dance.step_forward(@called) }
+  if @is_unwinding { @dance.step_back() } else { @dance.step_forward(@next_figure()) }
   if @dance.has_begun() != had_begun { @notice = none }
   if @motion is :to_end_of_beat and @dance.is_between_beats() { @motion = :resting }
+  if @is_finished() { @motion = :resting }
   if not @dance.has_begun() {
     @motion = :resting
     @is_unwinding = false

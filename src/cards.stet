@@ -2,6 +2,7 @@
 import ./dance { Pairs, starting_pairs }
 import ./dyes { Dye, Dyes }
 import ./figures { Figure }
+import ./plans { Figures }
 
 // These limit a card's file, and not a dance.
 const most_pairs = 1000
@@ -10,12 +11,12 @@ const most_beats = 100_000
 // Some Windows editors begin a file with this.
 const byte_order_mark = "\u{feff}"
 
-// `figures` has one for each beat. A ring with no dyes wears the first palette's.
+// A ring with no dyes wears the first palette's.
 pub data Card {
   pairs: Pairs = starting_pairs,
   roses: Dyes? = none,
   thorns: Dyes? = none,
-  figures: List<Figure> = [],
+  figures: Figures,
 }
 
 pub table Fault  | message: Str {
@@ -38,7 +39,7 @@ pub data BadCard { fault: Fault, line: Int? }
 
 // This takes bytes, since a comment needn't be UTF-8.
 pub fn parse(text: [u8]) -> Card {
-  claim if succeeds { result.pairs <= 1000 and 1 <= result.figures.size <= 100_000 }
+  claim if succeeds { result.pairs <= 1000 and result.figures.size <= 100_000 }
   claim if succeeds { result.pairs % 2 == 0 or not result.figures.has(:basket) }
 
   var draft = Draft {}
@@ -50,25 +51,32 @@ pub fn parse(text: [u8]) -> Card {
     }
   }
 
-  if draft.card.figures.is_empty() { fail BadCard { fault: :no_figures, line: none } }
-  draft.card
+  if draft.figures.is_empty() { fail BadCard { fault: :no_figures, line: none } }
+  Card {
+    pairs: draft.pairs else starting_pairs,
+    roses: draft.roses,
+    thorns: draft.thorns,
+    figures: draft.figures,
+  }
 }
 
 // A card that's being read.
-type Draft { card: Card = Card {}, has_pairs: Bool = false }
-  claim @card.pairs <= most_pairs and @card.figures.size <= most_beats
-  claim every figure in @card.figures { figure.suits(@card.pairs) }
+type Draft {
+  pairs: Pairs? = none,
+  roses: Dyes? = none,
+  thorns: Dyes? = none,
+  figures: List<Figure> = [],
+}
+  claim (@pairs else starting_pairs) <= most_pairs and @figures.size <= most_beats
+  claim every figure in @figures { figure.suits(@pairs else starting_pairs) }
 
 fn Draft.add_line(edit self, keyword: Str, values: [[u8]]) {
   match keyword {
     "figure" => @add_figure(values)
-    "pairs" | "roses" | "thorns" if not @card.figures.is_empty() => fail Fault.after_figures
-    "pairs" if not @has_pairs => {
-      @card.pairs = parse_pairs(values)
-      @has_pairs = true
-    }
-    "roses" if @card.roses is none => @card.roses = parse_dyes(values)
-    "thorns" if @card.thorns is none => @card.thorns = parse_dyes(values)
+    "pairs" | "roses" | "thorns" if not @figures.is_empty() => fail Fault.after_figures
+    "pairs" if @pairs is none => @pairs = parse_pairs(values)
+    "roses" if @roses is none => @roses = parse_dyes(values)
+    "thorns" if @thorns is none => @thorns = parse_dyes(values)
     "pairs" | "roses" | "thorns" => fail Fault.repeated
     else => fail Fault.unknown_line
   }
@@ -80,9 +88,9 @@ fn Draft.add_figure(edit self, values: [[u8]]) {
     Figure.all.first_where(each => key == "{each.key()}".bytes) else fail Fault.unknown_figure
   beats = count.parse_size_clamped() else fail Fault.bad_figure
   if beats == 0 { fail Fault.no_beats }
-  if beats > most_beats - @card.figures.size { fail Fault.too_many_beats }
-  if not figure.suits(@card.pairs) { fail Fault.odd_basket }
-  @card.figures.grow_by(beats, figure)
+  if beats > most_beats - @figures.size { fail Fault.too_many_beats }
+  if not figure.suits(@pairs else starting_pairs) { fail Fault.odd_basket }
+  @figures.grow_by(beats, figure)
 }
 
 fn parse_pairs(values: [[u8]]) -> Pairs {

@@ -6,23 +6,25 @@ import ./figures { Figure }
 // What can happen next: the user does something, or a frame goes by.
 pub type Event = act(Action) | frame
 
-// Dances a frame for each call, reverses, and lets as many frames go by. That gives exactly the
-// dance that there was at the start.
-pub fn dances_there_and_back(start: App, calls: [Figure]) -> Bool {
+// Dances some frames, each with a call or none, reverses, and lets as many frames go by. That gives
+// exactly the dance that there was at the start, unless a card's end stopped the dancers on the
+// way.
+pub fn dances_there_and_back(start: App, calls: [Figure?]) -> Bool {
   require start.motion is :dancing and not start.is_unwinding
 
   claim result
 
   var app = start
-  for done, called in calls {
+  for done, call in calls {
     invariant app.dance.now == start.dance.now + done * start.pace.ticks_per_frame
     invariant app.motion is :dancing and not app.is_unwinding and app.pace == start.pace
 
     // The beats that were there at the start are never touched.
     invariant app.dance.continues(start.dance)
 
-    app.act(:call(called))
+    if call is some(figure) { app.act(:call(figure)) }
     app.advance()
+    if app.is_finished() { return true }
   }
 
   app.act(:turn_around)

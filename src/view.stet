@@ -103,13 +103,14 @@ fn status_line(state: App, pole_room: Size) {
 
   beat = state.dance.beats.last() else return ui.label("Press space to dance", style: strong)
   doing = match (state.motion, state.is_unwinding) {
-    (:resting, false) => "Paused"
+    (:resting, false) => if state.is_finished() { "Finished" } else { "Paused" }
     (:resting, true) => "Reversed"
     (_, false) => "Weaving"
     (_, true) => "Unwinding"
   }
 
-  details = " · beat {state.dance.beats.size} · {beat.figure.title}"
+  out_of = if state.plan is :card(figures) { "/{figures.size}" } else { "" }
+  details = " · beat {state.dance.beats.size}{out_of} · {beat.figure.title}"
   ui.styled_text([Run { text: doing, style: strong }, Run { text: details }], wraps: false)
 }
 
@@ -149,9 +150,9 @@ fn label_corners(edit frame: Frame, state: App) {
 
 fn figure_menu(state: App) {
   for figure in Figure.all {
-    is_called = figure == state.called
-    mark = if is_called { "▸" } else { " " }
-    ui.label("{mark}{figure.key()} {figure.title}", style: if is_called { strong } else { muted })
+    is_next = figure == state.next_figure()
+    mark = if is_next { "▸" } else { " " }
+    ui.label("{mark}{figure.key()} {figure.title}", style: if is_next { strong } else { muted })
   }
 }
 

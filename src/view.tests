@@ -1,3 +1,5 @@
+import ./cards
+import ./dyes { Dye }
 import ./places
 
 // A Session runs the view with no terminal.
@@ -217,7 +219,7 @@ test "each key does what it's listed for, before a dance and during one" {
 test "a digit with no figure does nothing" {
   var player = Player.new()
   _ = player.play(each("0", "8", "9"))
-  expect player.state.called == :over_one
+  expect player.state.plan == :called(:over_one)
 }
 
 test "dancing backward shows each earlier picture again, through changes of figure" {
@@ -311,4 +313,83 @@ test "recoloring changes the woven part of a ribbon too, and can be taken back" 
   before = picture(player.play(" "))
   expect picture(player.play("c"))[2] != before[2]
   expect picture(player.play("C")) == before
+}
+
+const card_ended = "The card has ended: call a figure to go on."
+
+// Enough frames for a dozen beats, at the first pace.
+const whole_dance = 13 * 16
+
+fn Player.open(card: Str) -> Player {
+  Player { ..Player.new(), state: App.following(cards.card_of(card)) }
+}
+
+fn Player.single_beats(edit self, count: Size) {
+  for _ in 0..count { _ = @play(".", 20) }
+}
+
+// Checks the colors of the marks below the pole, from left to right.
+fn Player.expect_marks(edit self, dyes: [Dye]) {
+  marks = pole.cells(@look())[20][32..].filter(((char, _)) => char is '●' | '◆')
+  expect marks.map(((_, style)) => style.color) == dyes.map(dye => ink.lit(dye.rgb(), 100))
+}
+
+test "a card is danced to its end, and no further" {
+  var player = Player.open(cards.may)
+  player.expect_after("", ["4 pairs", "Press space to dance", "▸1"])
+  player.expect_marks([:scarlet, :white, :gold, :white, :scarlet, :white, :gold, :white])
+  player.expect_after(
+    "\x1b[A".repeat(4) + " ",
+    ["Finished · beat 12/12 · Basket, in couples", "▸6"],
+    frames: 60,
+  )
+  finished = copy player.state.dance
+  expect places.watched_passes(finished, places.dancer_at(0)) == "OuOuOOuuOOuu"
+
+  player.expect_after(each(" ", "."), [card_ended], frames: 5)
+  expect player.state.dance == finished
+}
+
+test "after unwinding or starting anew, a card weaves the same pole again" {
+  var player = Player.open(cards.may)
+  finished = picture(player.play(" ", whole_dance))
+  player.expect_after("r", ["Reversed · beat 12/12 · Basket, in couples"])
+  player.single_beats(9)
+  player.expect_after("r.", ["Paused · beat 4/12 · Over one, under one", "▸6"], frames: 20)
+  expect picture(player.play(each(" ", "n "), whole_dance)) == finished
+}
+
+test "dancers who set off backward from a card's end and turn at once are finished" {
+  var player = Player.open(cards.may)
+  _ = player.play(" ", whole_dance)
+  player.expect_after(each("r r", "r.r"), ["Finished · beat 12/12"], frames: each(0, 5))
+}
+
+test "a call sets the card aside for good, and the dance goes on as if it had been called" {
+  var player = Player.open("figure 3 for 2"), by_hand = Player.new()
+  _ = player.play(" ", 40)
+  player.expect_after("5", ["Paused · beat 2 · Roses stand still", "▸5"])
+  _ = by_hand.play("3 ", 32)
+  _ = by_hand.play(" 5")
+  expect player.state == by_hand.state
+  player.expect_after("n ", ["Weaving · beat 3 · Over three, under one"], frames: 40)
+}
+
+test "a card's baskets are over two while the pairs are odd, and its colors dress new pairs" {
+  var player = Player.open(cards.may)
+  player.expect_after("+", ["5 pairs", basket_replaced])
+  player.expect_after("6", [basket_refused, "▸1"])
+  player.expect_after(
+    " ",
+    ["Finished · beat 12/12 · Over two, under two", "▸2"],
+    frames: whole_dance,
+  )
+  player.expect_after("n+", ["6 pairs", "Press space to dance"])
+  player.expect_marks([Dye.scarlet, :white, :gold, :white].repeat(3))
+  player.expect_after(" ", ["Finished · beat 12/12 · Basket, in couples"], frames: whole_dance)
+}
+
+test "odd pairs bring no message if the card has no basket" {
+  var player = Player.open("figure 2 for 1")
+  player.expect_after(each("+", "-"), ["Press space to dance"])
 }
