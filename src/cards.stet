@@ -37,6 +37,10 @@ pub table Fault  | message: Str {
 // `line` counts from 1, and is none if no one line is at fault.
 pub data BadCard { fault: Fault, line: Int? }
 
+pub fn BadCard.describe(self) -> Text {
+  if @line is some(line) { "line {line}: {@fault.message}" } else { @fault.message }
+}
+
 // This takes bytes, since a comment needn't be UTF-8.
 pub fn parse(text: [u8]) -> Card {
   claim if succeeds { result.pairs <= 1000 and result.figures.size <= 100_000 }

@@ -4,22 +4,30 @@
 import cli
 import io
 import screen_io { ScreenIo }
+import system
 import terminal
 import extra/term_ui as ui
 import ./app { App }
+import ./cards { BadCard, Card }
+import ./pole { Texture }
 import ./view
 
 // Weaves ribbons around a maypole. The keys are listed on the screen.
-data Options is cli.Cli {}
+data Options {
+  card: cli.File?,  // a dance card to follow
+}
+
+Options is cli.Cli { card as "CARD" }
 
 // How long the program has to finish after a signal such as SIGTERM.
 const time_to_stop = 5s
 
 // Takes over the terminal, runs the view until it ends, and then puts the terminal back.
-fn run_on_screen() -> ui.Ending {
+fn run_on_screen(card: Card?) -> ui.Ending {
   (ending, received) = terminal.full_screen(time_to_stop, screen => with ScreenIo = screen.io() {
     can_shade = ScreenIo.palette() is :ansi256 | :true_color
-    var app = App.new(if can_shade { :satin } else { :threads })
+    texture: Texture = if can_shade { :satin } else { :threads }
+    var app = if card is some(opened) { App.following(opened, texture) } else { App.new(texture) }
 
     // `ui.run` would copy the whole record of the dance for every frame.
     ui.run_without_undo(ui.Options { uses_mouse: false }, (edit provider) => {
@@ -33,8 +41,22 @@ fn run_on_screen() -> ui.Ending {
 }
 
 fn main() -> u8 {
-  _ = cli.read<Options>("maypole") catch e { return cli.report(e) }
-  ending = run_on_screen() catch e { return io.report(1, "maypole: can't use the terminal: {e}") }
+  options = cli.read<Options>("maypole") catch e { return cli.report(e) }
+  var card: Card? = none
+  if options.card is some(file) {
+    card = cards.parse(io.read(file.path())) catch e {
+      reason = match e {
+        BadCard(bad) => "{file.text()}: {bad.describe()}"
+        io.Error(error) => error.unquoted()
+      }
+
+      return io.report(1, "maypole: {system.unquoted_line(reason)}")
+    }
+  }
+
+  ending = run_on_screen(card) catch e {
+    return io.report(1, "maypole: can't use the terminal: {e}")
+  }
 
   match ending {
     :quit => 0

@@ -1,12 +1,13 @@
 // These tests run the real main on a fake terminal. Time is simulated, so waiting takes no time.
 import sockets { FakeSignals }
-import system { FakeEnv, FakeLog, FakeStdin, FakeStdout }
+import system { FakeDisk, FakeEnv, FakeLog, FakeStdin, FakeStdout }
 import unix { FakeTerminal }
-import extra/tui { Pane, Style }
+import extra/tui { Frame, Pane, Style }
 import ./dyes { Dye }
 import ./pole
 
 with Env = FakeEnv.new(),
+  Fs, Disk, FileInfo, FileControl = FakeDisk.new(),
   Log = FakeLog.new(),
   Signals = FakeSignals.new(),
   Stdin = FakeStdin { input: [], stays_open: true },
@@ -62,11 +63,15 @@ fn pole_on(term: Str, keys: Str) -> List<(Char, Style)> {
   Stdin.after(1s, keys)
   Stdin.after(3s, "q")
   expect main() == 0
+  pole.cells(last_screen())[1..20].flat_map(line => copy line[32..])
+}
 
+// Returns what the terminal showed just before the program left it.
+fn last_screen() -> Frame {
   (before_leaving, _) = Stdout.out.cut_bytes("\x1b[?1049l")
   var terminal = Pane.new(80, 24, 0)
   _ = terminal.push(before_leaving)
-  pole.cells(terminal.frame(0))[1..20].flat_map(line => copy line[32..])
+  terminal.frame(0)
 }
 
 test "with 16 colors, no thread is the color of what's behind it" {
@@ -103,4 +108,43 @@ test "fewer colors hide no part of any ribbon, in any dye and either texture" {
   expected = ribbons_in_sight(pole_on(term, if switch == is_satin { keys + "t" } else { keys }))
   expect expected.has((true, true)) and expected.has((false, false))
   expect seen == expected
+}
+
+test "it follows the card that it's given" {
+  run_as_written()
+  Fs.write_file("may.txt", cards.may)
+  Env.arguments = ["may.txt"]
+  Stdin.after(1s, " ")
+  Stdin.after(10s, "q")
+  expect main() == 0 and last_screen().text().contains("Finished · beat 12/12 · Basket, in couples")
+}
+
+const refused_cards: List<(Text, Text)> = [
+  ("pairs 3\n# a note\nfigure 6 for 2", "line 3: the basket needs an even number of pairs"),
+  ("roses scarlet mauve\nfigure 1 for 1", "line 1: there's no such color"),
+  ("figure 1 for 2\npairs 4", "line 2: pairs, roses and thorns come before the figures"),
+  ("figure 8 for 1", "line 1: a figure's key is from 1 to 7"),
+  ("figure 1 for 0", "line 1: a figure needs at least one beat"),
+  ("pairs 1001\nfigure 1 for 1", "line 1: expected a number of pairs from 1 to 1,000"),
+  ("figure 1 for 100000\nfigure 2 for 1", "line 2: a card has at most 100,000 beats in all"),
+  ("", "a card needs at least one figure"),
+]
+
+test "a bad card is refused in one line, before the screen changes" {
+  (text, reason) = each(refused_cards)
+  Fs.write_file("my card.txt", text)
+  Env.arguments = ["my card.txt"]
+  expect main() == 1 and Stdout.out.is_empty()
+  expect Log.lines == ["maypole: my card.txt: {reason}"]
+}
+
+test "so is a card that can't be read" {
+  (name, line) = each(
+    ("missing.txt", "maypole: missing.txt: no such file or folder"),
+    ("cards", "maypole: cards: it's a folder"),
+    ("two\nlines", `maypole: two\u{a}lines: no such file or folder`),
+  )
+  Fs.write_file("cards/may.txt", cards.may)
+  Env.arguments = [name]
+  expect main() == 1 and Stdout.out.is_empty() and Log.lines == [line]
 }
