@@ -37,6 +37,7 @@ pub type Action =
   | add_pair
   | remove_pair
   | new_dance
+  | encore
   | switch_texture
   | pick(Way)
   | recolor(Way)
@@ -73,7 +74,7 @@ pub type App {
   // The notice is still true.
   claim match @notice {
     none => true
-    some(:nothing_woven) => @dance.now == 0
+    some(:nothing_to_unwind | :nothing_woven) => @dance.now == 0
     some(:dance_has_begun) => @dance.now > 0
     some(:last_pair) => @dance.pairs == 1
     some(:basket_refused) => @dance.pairs % 2 == 1
@@ -82,13 +83,14 @@ pub type App {
     some(:card_ended) => is_at_end(@plan, @dance) and not @is_unwinding
   }
 
-pub table Notice  | message: Str {
-  nothing_woven   | "There's nothing to unwind yet."
-  dance_has_begun | "Pairs change before a dance: n starts anew."
-  last_pair       | "It takes two to dance."
-  basket_refused  | "The basket needs an even number of pairs."
-  basket_replaced | "No basket with odd pairs: over two instead."
-  card_ended      | "The card has ended: call a figure to go on."
+pub table Notice    | message: Str {
+  nothing_to_unwind | "There's nothing to unwind yet."
+  nothing_woven     | "Nothing is woven yet."
+  dance_has_begun   | "Pairs change before a dance: n starts anew."
+  last_pair         | "It takes two to dance."
+  basket_refused    | "The basket needs an even number of pairs."
+  basket_replaced   | "No basket with odd pairs: over two instead."
+  card_ended        | "The card has ended: call a figure to go on."
 }
 
 spec fn is_at_end(plan: Plan, dance: Dance) -> Bool {
@@ -121,7 +123,8 @@ pub fn App.is_finished(self) -> Bool {
 fn App.reason_to_refuse(self, action: Action) -> Notice? {
   match action {
     :start_or_pause | :one_beat if @is_finished() => :card_ended
-    :turn_around if not @dance.has_begun() => :nothing_woven
+    :turn_around if not @dance.has_begun() => :nothing_to_unwind
+    :encore if not @dance.has_begun() => :nothing_woven
     :add_pair | :remove_pair if @dance.has_begun() => :dance_has_begun
     :remove_pair if @dance.pairs == 1 => :last_pair
     :call(figure) if not figure.suits(@dance.pairs) => :basket_refused
@@ -131,8 +134,8 @@ fn App.reason_to_refuse(self, action: Action) -> Notice? {
 
 pub fn App.act(edit self, action: Action) {
   // **What's woven stays woven,** and nobody joins or leaves in the middle of a dance.
-  claim if old @dance.now > 0 and action != :new_dance { @dance == old @dance }
-  claim if old @dance.now == 0 or action == :new_dance { @dance.now == 0 }
+  claim if old @dance.now > 0 and action is not :new_dance | :encore { @dance == old @dance }
+  claim if old @dance.now == 0 or action is :new_dance | :encore { @dance.now == 0 }
 
   // The rest say what becomes of each field, so an action does its job and nothing else.
   claim @dance.pairs == match action {
@@ -143,7 +146,8 @@ pub fn App.act(edit self, action: Action) {
 
   claim @notice == match action {
     :start_or_pause | :one_beat if (old self).is_finished() => some(Notice.card_ended)
-    :turn_around if old @dance.now == 0 => some(Notice.nothing_woven)
+    :turn_around if old @dance.now == 0 => some(Notice.nothing_to_unwind)
+    :encore if old @dance.now == 0 => some(Notice.nothing_woven)
     :add_pair | :remove_pair if old @dance.now > 0 => some(Notice.dance_has_begun)
     :remove_pair if old @dance.pairs == 1 => some(Notice.last_pair)
     :add_pair | :remove_pair if (old @plan).has_basket() and @dance.pairs % 2 == 1 =>
@@ -157,12 +161,13 @@ pub fn App.act(edit self, action: Action) {
     :start_or_pause => @motion == if old @motion is :dancing { :resting } else { :dancing }
     :one_beat => @motion is :to_end_of_beat
     :new_dance => @motion is :resting
+    :encore if old @dance.now > 0 => @motion is :resting
     else => @motion == old @motion
   }
 
   claim @is_unwinding == match action {
     :turn_around => old @dance.now > 0 and not old @is_unwinding
-    :new_dance => false
+    :new_dance | :encore => false
     else => old @is_unwinding
   }
 
@@ -177,6 +182,7 @@ pub fn App.act(edit self, action: Action) {
     :call(figure) => @plan == :called(figure)
     :add_pair | :remove_pair if old @dance.now == 0 and old @plan is :called(:basket) =>
       @plan == :called(:over_two)
+    :encore if old @dance.now > 0 => @plan is :card(figures) and (old @dance).has_figures(figures)
     else => @plan == old @plan
   }
 
@@ -217,7 +223,8 @@ pub fn App.act(edit self, action: Action) {
     :recolor_ring => @wardrobe.spread_dye(@picked, @dance.pairs)
     :next_palette => @wardrobe.next_palette()
     :switch_texture => @texture = if @texture is :satin { :threads } else { :satin }
-    :new_dance => {
+    :new_dance | :encore => {
+      if action is :encore { @plan = :card(@dance.figures()) }
       @dance = Dance.new(@dance.pairs)
       @motion = :resting
       @is_unwinding = false

@@ -115,3 +115,47 @@ test "a dye can be given to a whole ring" {
   dyes = places.dancers(app.dance).map(dancer => app.wardrobe.dye(dancer))
   expect dyes == [:scarlet, :blue, :scarlet, :green]
 }
+
+// Starts with or without a card, and takes the steps. Returns none if they leave nothing woven.
+fn played(steps: [(Action, u8)]) -> App? {
+  var app = each(App.new(), App.following(cards.parse(cards.may)))
+  app.act(:start_or_pause)
+  for (action, frames) in steps {
+    app.act(action)
+    app.wait(frames % 40)
+  }
+
+  if app.dance.has_begun() { app } else { none }
+}
+
+// Returns the dance with the beat that's under way finished.
+fn App.finished_dance(self) -> Dance {
+  var whole = copy @dance
+  while not whole.is_between_beats() { whole.step_forward(:over_one) }
+  whole
+}
+
+fn App.dance_to_the_end(edit self) {
+  @act(:start_or_pause)
+  while @motion is :dancing { @advance() }
+}
+
+test "whatever was done, an encore gives the same pole" (steps: List<(Action, u8)>) {
+  before = played(steps) else return
+  var app = copy before
+  app.act(:encore)
+  app.dance_to_the_end()
+  expect app.dance == before.finished_dance() and app.wardrobe == before.wardrobe
+}
+
+test "an encore may be larger than a card's file" {
+  var app = App.following(cards.card_of("pairs 1000 / figure 7 for 100000"))
+  app.act(:add_pair)
+  app.dance_to_the_end()
+  app.act(:call(:over_one))
+  app.act(:one_beat)
+  app.wait(1)
+  app.act(:encore)
+  app.dance_to_the_end()
+  expect app.dance.pairs == 1001 and app.dance.now == 100_001 * ticks_per_beat
+}

@@ -33,6 +33,18 @@ pub fn Dance.has_begun(self) -> Bool { @now > 0 }
 
 pub fn Dance.is_between_beats(self) -> Bool { @now % ticks_per_beat == 0 }
 
+// Returns the figure of each beat that has begun.
+pub fn Dance.figures(self) -> List<Figure> {
+  claim @has_figures(result)
+
+  @beats.map(beat => beat.figure)
+}
+
+pub spec fn Dance.has_figures(self, figures: [Figure]) -> Bool {
+  figures.size == @beats.size
+    and every index in 0..figures.size { figures[index] == @beats[index].figure }
+}
+
 // Returns whether this is the earlier dance, with or without more danced after it.
 pub spec fn Dance.continues(self, earlier: Dance) -> Bool {
   @pairs == earlier.pairs and @now >= earlier.now and earlier.beats.is_prefix_of(@beats)

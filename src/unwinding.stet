@@ -41,7 +41,7 @@ pub fn dances_there_and_back(start: App, calls: [Figure?]) -> Bool {
 
 // However the user pauses, reverses, calls figures or changes the pace, the dance is exactly as it
 // was whenever it's back at the same moment. That lasts until they go back past that moment, or
-// start anew.
+// start anew, as an encore does.
 pub fn is_the_same_on_return(start: App, events: [Event]) -> Bool {
   require start.dance.has_begun()
 

@@ -20,13 +20,14 @@ const alert = Style { color: :yellow, bold: true }
 const key_help: List<(Text, Text)> = [
   ("space", "dance/pause"),
   ("r", "reverse"),
-  (".", "one beat"),
+  (".", "beat"),
   ("↑↓", "pace"),
   ("+-", "pairs"),
-  ("n", "new dance"),
+  ("n", "new"),
+  ("e", "encore"),
   ("q", "quit"),
   ("1-{Figure.all.size}", "figure"),
-  ("←→", "pick ribbon"),
+  ("←→", "pick"),
   ("c/C", "recolor"),
   ("a", "all its ring"),
   ("p", "palette"),
@@ -42,6 +43,7 @@ table action_for(key: Key) -> Action? {
   :char('+') or :char('=') => :add_pair
   :char('-')               => :remove_pair
   :char('n')               => :new_dance
+  :char('e')               => :encore
   :char('t')               => :switch_texture
   :left                    => :pick(:previous)
   :right                   => :pick(:next)

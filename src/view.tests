@@ -190,6 +190,7 @@ const listed_keys: List<(Text, Action)> = [
   ("+", :add_pair),
   ("-", :remove_pair),
   ("n", :new_dance),
+  ("e", :encore),
   ("1", :call(:over_one)),
   ("2", :call(:over_two)),
   ("3", :call(:roses_stand)),
@@ -392,4 +393,31 @@ test "a card's baskets are over two while the pairs are odd, and its colors dres
 test "odd pairs bring no message if the card has no basket" {
   var player = Player.open("figure 2 for 1")
   player.expect_after(each("+", "-"), ["Press space to dance"])
+}
+
+test "an encore dances what was woven, with its last beat finished" {
+  var player = Player.new()
+  player.expect_after("e", ["Nothing is woven yet."])
+  player.single_beats(2)
+  _ = player.play("3 ", 5)
+  player.expect_after(" 5e", ["Press space to dance", "▸1"], frames: 5)
+  expect player.state.dance.now == 0
+
+  player.expect_after(" ", ["Finished · beat 3/3 · Roses stand still"], frames: whole_dance)
+  player.expect_after("5.", ["Paused · beat 4 · Over three, under one"], frames: 20)
+}
+
+test "an encore forgets a basket that was called but not danced" {
+  var player = Player.new()
+  _ = player.play(".", 20)
+  player.expect_after("6e+", ["7 pairs", "Press space to dance", "▸1"])
+}
+
+test "the key help takes two lines at 80 columns" {
+  var player = Player.new()
+  screen = player.look().text().replace("\u{a0}", " ")
+  expect screen.lines()[22..].map(line => line.trim_end()) == [
+    "space dance/pause  r reverse  . beat  ↑↓ pace  +- pairs  n new  e encore  q quit",
+    "1-7 figure  ←→ pick  c/C recolor  a all its ring  p palette  t texture",
+  ]
 }
