@@ -109,6 +109,18 @@ pub fn App.following(card: Card, texture: Texture = :satin) -> App {
   App { dance: Dance.new(card.pairs), plan: :card(card.figures), wardrobe, texture }
 }
 
+// Returns a card of what's woven. A beat that's under way counts whole.
+pub fn App.woven_card(self) -> Card {
+  require @dance.has_begun()
+
+  Card {
+    pairs: @dance.pairs,
+    roses: @wardrobe.ring_dyes(:rose, @dance.pairs),
+    thorns: @wardrobe.ring_dyes(:thorn, @dance.pairs),
+    figures: @dance.figures(),
+  }
+}
+
 // Returns the figure of the next beat to begin, or the card's last if none is left.
 pub fn App.next_figure(self) -> Figure { @plan.figure(@dance.beats.size, @dance.pairs) }
 

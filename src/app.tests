@@ -159,3 +159,13 @@ test "an encore may be larger than a card's file" {
   app.dance_to_the_end()
   expect app.dance.pairs == 1001 and app.dance.now == 100_001 * ticks_per_beat
 }
+
+test "whatever was done, its card opens and gives the same pole" (steps: List<(Action, u8)>) {
+  before = played(steps) else return
+  var app = App.following(cards.parse(before.woven_card().file_text() else panic("it fits a file")))
+  app.dance_to_the_end()
+  expect app.dance == before.finished_dance()
+  for dancer in places.dancers(before.dance) {
+    expect app.wardrobe.dye(dancer) == before.wardrobe.dye(dancer)
+  }
+}

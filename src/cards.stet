@@ -108,3 +108,26 @@ fn parse_dyes(names: [[u8]]) -> Dyes {
   if names.is_empty() { fail Fault.no_dyes }
   names.map(name => Dye.from_name(name.utf8_lossy()) else fail Fault.unknown_dye)
 }
+
+// Returns the text of the card's file, or none if a file can't hold it. The text is read back,
+// which applies a file's limits, and means that a card that wouldn't open is never saved.
+pub fn Card.file_text(self) -> Text? {
+  claim if result is some(text) { parse(text) == self }
+
+  text = @text()
+  reopened = parse(text) catch _ { return none }
+  if reopened == self { text } else { none }
+}
+
+fn Card.text(self) -> Text {
+  var text = "pairs {@pairs}\n"
+  if @roses is some(dyes) { text.add("roses {names(dyes)}\n") }
+  if @thorns is some(dyes) { text.add("thorns {names(dyes)}\n") }
+  for run in @figures.chunks_by(figure => figure) {
+    text.add("figure {run[0].key()} for {run.size}\n")
+  }
+
+  text
+}
+
+fn names(dyes: [Dye]) -> Text { dyes.map(dye => dye.name).join(" ") }

@@ -79,3 +79,29 @@ test "a damaged card is read or refused, with no panic" (at: u8, damage: List<u8
   cut = at % may.size
   _ = parse(concat([may.bytes[..cut], damage, may.bytes[cut..]])) catch BadCard(_) {}
 }
+
+expect card_of(
+  "thorns sky / roses gold lime / figure 2 for 1 / figure 2 for 2 / figure 1 for 1 / figure 2 for 1"
+).file_text()
+  == "pairs 6\nroses gold lime\nthorns sky\nfigure 2 for 3\nfigure 1 for 1\nfigure 2 for 1\n"
+
+type FilePairs = Size where 1 <= it <= 1000
+
+test "any card within the limits is written, and reads back the same" (
+  pairs: FilePairs,
+  roses: Dyes?,
+  thorns: Dyes?,
+  called: Figures,
+) {
+  figures = called.map(figure => if figure.suits(pairs) { figure } else { :over_two })
+  card = Card { pairs, roses, thorns, figures }
+  expect card.file_text() is some(text) and parse(text) == card
+}
+
+test "a card is written up to the limits, and not beyond them" {
+  (pairs, beats, fits) = each((1000, 100_000, true), (1001, 1, false), (2, 100_001, false))
+  dyes = List.filled_by(pairs, number => Dye.all[number % Dye.all.size])
+  figures = List.filled_by(beats, beat => Figure.all[beat % Figure.all.size])
+  card = Card { pairs, roses: dyes, thorns: dyes, figures }
+  expect (card.file_text() is not none) == fits
+}

@@ -1,5 +1,6 @@
 // The colors of the ribbons. They're kept apart from the dance, so recoloring can't disturb a
 // plait.
+import ./figures { Ring }
 import ./places { Dancer }
 
 pub data Rgb { red: u8, green: u8, blue: u8 }
@@ -62,6 +63,10 @@ pub fn Wardrobe.dye(self, dancer: Dancer) -> Dye {
   }
 
   dyes[dancer.number % dyes.size]
+}
+
+pub fn Wardrobe.ring_dyes(self, ring: Ring, pairs: Size) -> List<Dye> {
+  List.filled_by(pairs, number => @dye(Dancer { ring, number }))
 }
 
 fn Wardrobe.set_dye(edit self, dancer: Dancer, dye: Dye) { @recolored[dancer] = dye }

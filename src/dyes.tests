@@ -1,5 +1,3 @@
-import ./figures { Ring }
-
 const rose = Dancer { ring: :rose, number: 0 }
 const thorn = Dancer { ring: :thorn, number: 0 }
 
@@ -27,16 +25,12 @@ test "a new palette replaces colors that were chosen by hand" {
   expect wardrobe.palette == :candy and wardrobe.dye(thorn) == :white
 }
 
-fn Wardrobe.ring_dyes(self, ring: Ring) -> List<Dye> {
-  List.filled_by(5, number => @dye(Dancer { ring, number }))
-}
-
 test "a card's colors repeat around their ring, until a new palette replaces them" {
   var wardrobe = Wardrobe.new(roses: [:lime, :teal])
   wardrobe.recolor(rose, 1)
-  expect wardrobe.ring_dyes(:rose) == [:green, :teal, :lime, :teal, :lime]
-  expect wardrobe.ring_dyes(:thorn) == [:blue, :green, :sky, :blue, :green]
+  expect wardrobe.ring_dyes(:rose, 5) == [:green, :teal, :lime, :teal, :lime]
+  expect wardrobe.ring_dyes(:thorn, 5) == [:blue, :green, :sky, :blue, :green]
 
   wardrobe.next_palette()
-  expect wardrobe.ring_dyes(:rose) == List.filled(5, Dye.scarlet)
+  expect wardrobe.ring_dyes(:rose, 5) == List.filled(5, Dye.scarlet)
 }
