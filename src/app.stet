@@ -1,4 +1,5 @@
 // What the user can do to a dance. This module knows nothing about keys or the screen.
+import ./card_files
 import ./cards { Card }
 import ./dance { Dance, starting_pairs, ticks_per_beat }
 import ./dyes { Wardrobe }
@@ -54,8 +55,8 @@ pub type App {
   pub readonly texture: Texture = :satin,
   // The dancer whose ribbon is to be recolored.
   pub readonly picked: Dancer = places.dancer_at(0),
-  // Why the last action was refused, or why it changed the figure. That lasts until the dance
-  // begins or is all unwound.
+  // Why the last action was refused, why it changed the figure, or how a save went. That lasts
+  // until the dance begins or is all unwound.
   pub readonly notice: Notice? = none,
 }
   // The dancers face forward again once there's nothing left to unwind.
@@ -75,7 +76,7 @@ pub type App {
   claim match @notice {
     none => true
     some(:nothing_to_unwind | :nothing_woven) => @dance.now == 0
-    some(:dance_has_begun) => @dance.now > 0
+    some(:dance_has_begun | :saved(_) | :not_saved) => @dance.now > 0
     some(:last_pair) => @dance.pairs == 1
     some(:basket_refused) => @dance.pairs % 2 == 1
     some(:basket_replaced) => @dance.pairs % 2 == 1
@@ -83,14 +84,29 @@ pub type App {
     some(:card_ended) => is_at_end(@plan, @dance) and not @is_unwinding
   }
 
-pub table Notice    | message: Str {
-  nothing_to_unwind | "There's nothing to unwind yet."
-  nothing_woven     | "Nothing is woven yet."
-  dance_has_begun   | "Pairs change before a dance: n starts anew."
-  last_pair         | "It takes two to dance."
-  basket_refused    | "The basket needs an even number of pairs."
-  basket_replaced   | "No basket with odd pairs: over two instead."
-  card_ended        | "The card has ended: call a figure to go on."
+pub type Notice =
+  | nothing_to_unwind
+  | nothing_woven
+  | dance_has_begun
+  | last_pair
+  | basket_refused
+  | basket_replaced
+  | card_ended
+  | saved(number: Int)
+  | not_saved
+
+pub fn Notice.message(self) -> Text {
+  match self {
+    :nothing_to_unwind => "There's nothing to unwind yet."
+    :nothing_woven => "Nothing is woven yet."
+    :dance_has_begun => "Pairs change before a dance: n starts anew."
+    :last_pair => "It takes two to dance."
+    :basket_refused => "The basket needs an even number of pairs."
+    :basket_replaced => "No basket with odd pairs: over two instead."
+    :card_ended => "The card has ended: call a figure to go on."
+    :saved(number) => "Saved as {card_files.name(number)}."
+    :not_saved => "Couldn't save the dance."
+  }
 }
 
 spec fn is_at_end(plan: Plan, dance: Dance) -> Bool {
@@ -110,7 +126,7 @@ pub fn App.following(card: Card, texture: Texture = :satin) -> App {
 }
 
 // Returns a card of what's woven. A beat that's under way counts whole.
-pub fn App.woven_card(self) -> Card {
+fn App.woven_card(self) -> Card {
   require @dance.has_begun()
 
   Card {
@@ -250,6 +266,20 @@ pub fn App.act(edit self, action: Action) {
     if @plan is :called(_) { @plan = :called(:over_two) }
     @notice = :basket_replaced
   }
+}
+
+// This is apart from `act`, since it's the one thing that the user can do to the disk.
+pub fn App.save(edit self) {
+  // The dancers carry on.
+  claim identical(self, App { ..old self, notice: @notice })
+  claim (@notice == some(Notice.nothing_woven)) == (@dance.now == 0)
+
+  if not @dance.has_begun() {
+    @notice = :nothing_woven
+    return
+  }
+
+  @notice = if card_files.save(@woven_card()) is some(number) { :saved(number) } else { :not_saved }
 }
 
 spec fn is_next_faster(fast: Pace, slow: Pace) -> Bool {

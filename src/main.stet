@@ -12,6 +12,9 @@ import ./cards { BadCard, Card }
 import ./pole { Texture }
 import ./view
 
+// **Saving harms nothing.** The only call that writes is one that refuses a name that's taken.
+claim never uses files except [files.read, io.save_new]
+
 // Weaves ribbons around a maypole. The keys are listed on the screen.
 data Options {
   card: cli.File?,  // a dance card to follow

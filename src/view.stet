@@ -32,6 +32,7 @@ const key_help: List<(Text, Text)> = [
   ("a", "all its ring"),
   ("p", "palette"),
   ("t", "texture"),
+  ("s", "save"),
 ]
 
 table action_for(key: Key) -> Action? {
@@ -83,6 +84,7 @@ pub fn show(edit state: App, can_shade: Bool) {
 
 fn handle_keys(edit state: App) {
   if ui.is_pressed(:char('q')) { ui.quit() }
+  if ui.is_pressed(:char('s')) { state.save() }
   ui.on_event(event => {
     :key(key, :plain) = event else return false
     action = action_for(key) else figure_call(key) else return false
@@ -98,7 +100,7 @@ fn figure_call(key: Key) -> Action? {
 }
 
 fn status_line(state: App, pole_room: Size) {
-  if state.notice is some(notice) { return ui.label(notice.message, style: alert) }
+  if state.notice is some(notice) { return ui.label(notice.message(), style: alert) }
   if not state.dance.has_begun() and pole.hides_weave(state.dance, pole_room) {
     return ui.label("Widen the window to see the weave.", style: alert)
   }

@@ -1,6 +1,11 @@
+import file_details
+import io
+import system { FakeDisk }
 import ./cards
 import ./dyes { Dye }
 import ./places
+
+with Fs, Disk, FileInfo, FileControl = FakeDisk.new()
 
 // A Session runs the view with no terminal.
 
@@ -418,6 +423,78 @@ test "the key help takes two lines at 80 columns" {
   screen = player.look().text().replace("\u{a0}", " ")
   expect screen.lines()[22..].map(line => line.trim_end()) == [
     "space dance/pause  r reverse  . beat  ↑↓ pace  +- pairs  n new  e encore  q quit",
-    "1-7 figure  ←→ pick  c/C recolor  a all its ring  p palette  t texture",
+    "1-7 figure  ←→ pick  c/C recolor  a all its ring  p palette  t texture  s save",
   ]
+}
+
+test "a saved card has a line for each run of a figure, and gives the same pole" {
+  var player = Player.open(cards.may)
+  player.single_beats(5)
+  _ = player.play("7")
+  player.single_beats(2)
+  player.expect_after("", ["Paused · beat 7 · Barber's pole"])
+  player.expect_after("s", ["Saved as maypole-1.txt."])
+  expect io.read_text("maypole-1.txt") == """
+    pairs 4
+    roses scarlet gold scarlet gold
+    thorns white white white white
+    figure 1 for 4
+    figure 6 for 1
+    figure 7 for 2
+
+    """
+
+  var again = Player.open(io.read_text("maypole-1.txt"))
+  again.expect_after(" ", ["Finished · beat 7/7 · Barber's pole"], frames: whole_dance)
+  expect picture(again.look()) == picture(player.look())
+}
+
+test "saving takes the lowest free numbers, and leaves out what was unwound" {
+  for name in ["maypole-1.txt", "maypole-3.txt"] { Fs.write_file(name, "old") }
+  var player = Player.new()
+  player.expect_after(each("s", "e"), ["Nothing is woven yet."])
+  _ = player.play("2")
+  player.single_beats(3)
+  _ = player.play("r")
+  player.single_beats(1)
+  player.expect_after("s", ["Saved as maypole-2.txt."])
+  player.expect_after("s", ["Saved as maypole-4.txt."])
+
+  saved = """
+    pairs 6
+    roses scarlet gold pink scarlet gold pink
+    thorns blue green sky blue green sky
+    figure 2 for 2
+
+    """
+  expect io.list_names(".").map(name => io.read_text("./{name}")) == ["old", saved, "old", saved]
+}
+
+test "the dancers carry on past a save, whose message lasts as a refusal does" {
+  var player = Player.new()
+  _ = player.play(" ", 1)
+  player.expect_after("s", ["Saved as maypole-1.txt."], frames: 20)
+  expect player.state.dance.now == 63
+    and io.read_text("maypole-1.txt").ends_with("figure 1 for 1\n")
+
+  player.expect_after("r", ["Unwinding · beat 2"])
+  player.expect_after("s", ["Saved as maypole-2.txt."], frames: 20)
+  player.expect_after("", ["Press space to dance"], frames: 1)
+}
+
+test "keys that are typed together are saved in their order" {
+  var player = Player.open("pairs 1 / figure 1 for 1")
+  _ = player.play(".", 20)
+  player.expect_after("scsns", ["Nothing is woven yet."])
+  roses = io.list_names(".").map(name => copy io.read_text("./{name}").lines()[1])
+  expect roses == ["roses scarlet", "roses coral"]
+}
+
+test "a dance that can't be saved goes on" {
+  var player = Player.open("pairs 1000 / figure 7 for 100000")
+  if each(true, false) { file_details.chmod(".", 0o555) } else { _ = player.play("+") }
+  player.expect_after(".", ["Paused · beat 1/100000 · Barber's pole"], frames: 20)
+  player.expect_after("s", ["Couldn't save the dance."])
+  player.expect_after(".", ["Paused · beat 2/100000 · Barber's pole"], frames: 20)
+  expect io.list_names(".").is_empty()
 }
