@@ -144,8 +144,7 @@ pub fn App.next_figure(self) -> Figure { @plan.figure(@dance.beats.size, @dance.
 pub fn App.is_finished(self) -> Bool {
   claim result == (is_at_end(@plan, @dance) and not @is_unwinding)
 
-  :card(figures) = @plan else return false
-  not @is_unwinding and @dance.is_between_beats() and @dance.beats.size == figures.size
+  not @is_unwinding and @plan.has_run_out(@dance)
 }
 
 fn App.reason_to_refuse(self, action: Action) -> Notice? {
@@ -236,7 +235,7 @@ pub fn App.act(edit self, action: Action) {
     :one_beat => @motion = :to_end_of_beat
     :turn_around => {
       @is_unwinding = not @is_unwinding
-      if @is_finished() { @motion = :resting }
+      if not @is_unwinding and @plan.has_run_out(@dance) { @motion = :resting }
     }
     :faster => @pace = Pace.all[min(Int(@pace) + 1, Pace.all.size - 1)]
     :slower => @pace = Pace.all[max(Int(@pace) - 1, 0)]
@@ -362,11 +361,13 @@ pub spec fn ticks_due(app: App) -> Int {
 }
 
 fn App.step(edit self) {
+  proved require @motion is not :resting
+
   had_begun = @dance.has_begun()
   if @is_unwinding { @dance.step_back() } else { @dance.step_forward(@next_figure()) }
   if @dance.has_begun() != had_begun { @notice = none }
   if @motion is :to_end_of_beat and @dance.is_between_beats() { @motion = :resting }
-  if @is_finished() { @motion = :resting }
+  if @plan.has_run_out(@dance) { @motion = :resting }
   if not @dance.has_begun() {
     @motion = :resting
     @is_unwinding = false

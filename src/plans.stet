@@ -1,4 +1,5 @@
 // Where the dancers get each beat's figure from: the last call, or a card.
+import ./dance { Dance }
 import ./figures { Figure }
 
 // One figure for each beat.
@@ -16,6 +17,11 @@ pub fn Plan.figure(self, beat: Size, pairs: Size) -> Figure {
   }
 
   if figure.suits(pairs) { figure } else { :over_two }
+}
+
+// Returns whether the dance has come to the end of a card's last beat.
+pub fn Plan.has_run_out(self, dance: Dance) -> Bool {
+  self is :card(figures) and dance.beats.size == figures.size and dance.is_between_beats()
 }
 
 pub fn Plan.has_basket(self) -> Bool {
