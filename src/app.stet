@@ -126,7 +126,7 @@ pub fn App.following(card: Card, texture: Texture = :satin) -> App {
 }
 
 // Returns a card of what's woven. A beat that's under way counts whole.
-fn App.woven_card(self) -> Card {
+pub fn App.woven_card(self) -> Card {
   require @dance.has_begun()
 
   Card {
@@ -272,6 +272,8 @@ pub fn App.save(edit self) {
   // The dancers carry on.
   claim identical(self, App { ..old self, notice: @notice })
   claim (@notice == some(Notice.nothing_woven)) == (@dance.now == 0)
+  claim before card_files.save(card) { card == (old self).woven_card() }
+  claim if @notice is some(:saved(number)) { card_files.save returned some(number) }
 
   if not @dance.has_begun() {
     @notice = :nothing_woven
