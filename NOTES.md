@@ -41,6 +41,6 @@
 - The dancers stop at the card's end, where "Finished" replaces "Paused". Unless they're reversed, space and `.` are refused there: "The card has ended: call a figure to go on."
 - A call that isn't refused sets the card aside for good, and doesn't start the dancers. `n` doesn't bring the card back.
 - `+` and `-` keep the card. While the pairs are odd, its baskets are danced, marked and saved as over two. The key that makes them odd says so if the card has a basket. With even pairs they're baskets again.
-- `s` saves the pairs, their colors and the woven beats, and a beat that's under way counts whole. The file is maypole-N.txt in the current folder, with the lowest N from 1 that no file, folder or link has. If it can't be written, or exceeds a file's limits, no file is left: "Couldn't save the dance."
+- `s` saves the pairs, their colors and the woven beats, and a beat that's under way counts whole. The file is maypole-N.txt in the current folder, with the lowest N from 1 that no file, folder or link has. If it can't be written, or exceeds a file's limits, no file is left: "Couldn't save the dance." If the whole file is in place and the disk only fails to sync its folder, it counts as saved.
 - `e` starts anew as `n` does, following a card of the beats that `s` would save. The limits of 1,000 pairs and 100,000 beats are only on files, so an encore may exceed them.
 - With nothing woven, `s` and `e` are refused: "Nothing is woven yet."

@@ -4,6 +4,7 @@ Two rings of dancers circle a maypole, the roses (●) counterclockwise and the 
 
     stet build
     tmp/main
+    tmp/main may.txt    # follows a dance card
 
 It looks best at 80 by 24 or larger, with 256 colors or more. For a first dance, press space, then `2`, then `3`, and then `r` to watch it all come undone.
 
@@ -15,7 +16,9 @@ It looks best at 80 by 24 or larger, with 256 colors or more. For a first dance,
 | ↑ ↓ | Faster, slower |
 | `+` `-` | Add or remove a pair of dancers, before a dance |
 | `n` | Clear the pole for a new dance |
-| `1` to `7` | Call a figure, which starts on the next beat |
+| `e` | Encore: clear the pole, and follow a card of what was woven |
+| `s` | Save what's woven as a card |
+| `1` to `7` | Call a figure, which starts on the next beat and sets any card aside |
 | ← → | Pick a ribbon |
 | `c` `C` | Give it the next or the previous color |
 | `a` | Give its color to all of its ring |
@@ -34,6 +37,26 @@ It looks best at 80 by 24 or larger, with 256 colors or more. For a first dance,
 | 7 Barber's pole | The roses stay outside, and wrap the pole in a spiral |
 
 The basket is danced in couples, so it takes an even number of pairs. With an odd number, `6` is refused. If the basket is called and you add or remove a pair, the figure becomes over two, under two.
+
+## Dance cards
+A card is a text file that plans a dance. Give its name to the program, and press space.
+
+    # May morning
+    pairs 4
+    roses scarlet gold
+    thorns white
+    figure 1 for 4
+    figure 6 for 8
+
+- `pairs`, `roses` and `thorns` may be left out. They come once each at most, in any order, before the figures.
+- A ring's colors start at dancer 1 and repeat. They are scarlet, coral, orange, gold, primrose, lime, green, teal, sky, blue, violet, lilac, magenta, pink, white and slate.
+- Each `figure` line has a figure's key and a number of beats, and there has to be at least one.
+- Blank lines, lines that begin with `#` and extra spaces are ignored.
+- A file may have 1 to 1,000 pairs, up to 100,000 beats in all, and no basket with odd pairs. A bad card is refused with the line that's at fault.
+
+The dancers follow the card, also after unwinding or `n`, and stop at its end. Call a figure to set it aside and go on by hand. `+` and `-` keep the card, whose baskets are over two while the pairs are odd.
+
+`s` saves the pairs, their colors and the woven beats as maypole-1.txt in the current folder, or the next number that's free. `e` dances them again without a file. For both, a beat that's under way counts whole.
 
 ## How many dancers fit
 At 80 by 24, every dancer is in sight in the view from above with up to 24 pairs, which is also as many as the pole can show. At 60 by 20 that holds with up to 16 pairs. Dancers who are less than a cell apart are drawn side by side. In a larger crowd there may be no free cell nearby, and then one drops out of sight for a moment. That starts at about 50 pairs at 80 by 24, and 19 at 60 by 20.
@@ -56,22 +79,36 @@ These hold for any number of pairs and any sequence of figures, including after 
 - The screen's columns fit their room and go exactly once around the pole, in even steps. The ribbon that would come next beyond one edge is the one at the other. That every column gets painted is only tested.
 
 **Backward undoes forward** (src/dance.stet, src/unwinding.stet)
-- Dancing for any number of frames with any calls, reversing, and letting as many frames go by gives exactly the dance that there was before.
+- Dancing for any number of frames with any calls or a card, reversing, and letting as many frames go by gives exactly the dance that there was before, if you didn't reach a card's end on the way.
 - However you pause, reverse, call figures or change the pace, the dance is exactly as it was whenever it's back at the same moment, unless you've gone back past that moment or started anew. That the pictures come back with it is only tested.
 
 **What's woven stays woven** (src/app.stet, src/cloth.stet)
-- Once a dance has begun, no action but starting anew changes its record or its number of pairs. Dancing on only adds to the record, and unwinding only takes from its end.
+- Once a dance has begun, no action but starting anew or an encore changes its record or its number of pairs. Dancing on only adds to the record, and unwinding only takes from its end.
 - Dancing on never changes which ribbon is on top where two dancers met, and changes nothing in the cloth above the last two beats.
 
 **A figure is what it's called** (src/rhythms.stet, src/dance.stet, src/app.stet)
-- Each beat that begins is of the figure that was called last, and in it every dancer passes one of the other ring.
+- Each beat that begins is of the figure that was called last, or the card's, and in it every dancer passes one of the other ring.
 - For as long as a figure lasts, every dancer of both rings goes over and under as the table above says.
 - Whatever you do, in any order and however fast, no beat of the basket is danced with an odd number of pairs.
 - A ring that stands doesn't go around the pole, and everyone else does. If it was weaving in the beat before, it takes half a beat to step to the middle lane, and from then on doesn't move at all.
 
+**In step with the card** (src/app.stet)
+- While a card is followed, whatever you do, every woven beat is the card's figure for that beat, with over two for a basket if the pairs are odd. Nobody dances past its end.
+- Only a call that isn't refused, or an encore, takes the card away.
+- A card that opens has at most 1,000 pairs and 100,000 beats, and no basket with odd pairs (src/cards.stet). That it's read as it's written, and which line is blamed, are only tested.
+
+**A saved dance comes back** (src/replays.stet, src/app.stet)
+- An encore, and the card that `s` saves, have the same pairs in the same colors, and the figure of every woven beat.
+- However those pairs get to that card's end, the record of their dance is the one that was saved, with its last beat finished. That the picture is the same is only tested.
+- That the file's text opens as that very card is checked on every save, and nothing is written if it doesn't. That every dance within a file's limits passes the check is only tested.
+
+**Saving harms nothing** (src/main.stet, src/app.stet)
+- The program's only way to write is the standard library's call that refuses a name that's taken. Choosing the lowest free number, and leaving no file after a failure, are only tested.
+- Saving changes nothing in the dance, and the dancers carry on.
+
 **The controls** (src/app.stet, src/dyes.stet, src/pole.stet)
-- Each action does its job and changes nothing else, and is refused only for the reason that it gives. That reason is true for as long as it's given, and so is the message that over two has replaced the basket. Picking a ribbon is proved to pick another one. That it's the next one along is only tested.
-- A frame moves the dancers by exactly their pace. They stop by themselves only at the bare pole, or at the end of a single beat.
+- Each action does its job and changes nothing else, and is refused only for the reason that it gives. That reason is true for as long as it's given, and so is the message that over two has replaced the basket. That the messages about saving match what's on the disk is only tested. Picking a ribbon is proved to pick another one. That it's the next one along is only tested.
+- A frame moves the dancers by exactly their pace. They stop by themselves only at the bare pole, or at the end of a card or a single beat.
 - The weave counts as hidden just when the pole has two columns for each pair. That the status line then asks for a wider window is only tested.
 
 ## What's only tested
@@ -79,6 +116,7 @@ These hold for any number of pairs and any sequence of figures, including after 
 - Colors and characters on the pole, and the marks below it, from 13 to 289 columns wide.
 - That a terminal with 16 or 256 colors hides no part of a ribbon, in any dye.
 - The view from above: each dancer's color and direction, and that the outside dancer is drawn farther out. That all are in sight is tested at every tick of every change of figure, with up to 24 pairs at 80 by 24, and 16 at 60 by 20.
+- Saving on a disk that's full, fails or loses power, and several saves at once.
 - Which key gives which action, the timer, the words on the screen and putting the terminal back.
 
 ## What's checked at run time
