@@ -337,7 +337,13 @@ pub fn App.advance(edit self) {
     notice: @notice,
   })
 
-  for _ in 0..@pace.ticks_per_frame {
+  for done in 0..@pace.ticks_per_frame {
+    // They've gone a tick each time around, and rest only once they've gone as far as they're due.
+    invariant @dance.now == old @dance.now + if old @is_unwinding { -done } else { done }
+    invariant done <= ticks_due(old self)
+    invariant done == @pace.ticks_per_frame
+      or (@motion is :resting) == (done == ticks_due(old self))
+
     if @motion is :resting { return }
     @step()
   }
