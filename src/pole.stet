@@ -36,9 +36,11 @@ fn Window.new(dance: Dance, room: Size, rows: Size) -> Window {
   // Ribbons slope at about 45 degrees, unless that would leave fewer than six beats in sight.
   beat_height = max(min(columns.ceil_div(2 * dance.pairs), rows / 3), 2)
 
-  // The weaving goes three quarters of the way down, and from then on the pole scrolls.
+  // The weaving goes three quarters of the way down, and from then on the pole scrolls. On a pole
+  // of one row, that would take it past the latest beat.
   woven_rows = dance.now * beat_height / ticks_per_beat / 2
-  top = 2 * max(woven_rows - rows * 3 / 4, 0)
+  latest_beat_row = (dance.beats.size - 1) * beat_height / 2
+  top = 2 * max(min(woven_rows - rows * 3 / 4, latest_beat_row), 0)
   circumference = places.circumference(dance)
   Window { left: (room - columns) / 2, columns, circumference, beat_height, top }
 }

@@ -39,6 +39,11 @@ test "a long dance scrolls, and keeps the weaving and the loose ends in sight" {
   for row, line in picture.lines()[..20] { expect line.contains("│") == (row >= 15) }
 }
 
+test "a pole of one row shows the latest beat, and not just loose ribbons" {
+  picture = sketch(history.danced(6, List.filled(each(1, 2, 9), Figure.barbers_pole)), (48, 2))
+  expect picture.lines()[0].contains("R") and not picture.contains("│")
+}
+
 // Returns the color of each half-row of each column.
 fn pixels(frame: Frame) -> Map<(Int, Int), Color> {
   var colors = Map<(Int, Int), Color>()
