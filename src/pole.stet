@@ -11,7 +11,14 @@ part proofs/pole
 const wood = Rgb { red: 0x3a, green: 0x2a, blue: 0x20 }
 
 // Satin is made of shaded half-blocks, which need many colors. Threads can be read with none.
-pub type Texture = satin | threads
+// `detail` is how many half-rows show one point of the cloth.
+pub table Texture | detail: Size {
+  satin           | 1
+  threads         | 2
+}
+
+// The squeezed view shortens the beats, to bring the whole weave into sight.
+pub type Scale = usual | squeezed
 
 // The box-drawing diagonals.
 const down_right = "\u{2572}"
@@ -20,7 +27,7 @@ const down_left = "\u{2571}"
 // The part of the pole that's on the screen. It starts at the column `left`, and `top` is how many
 // half-rows have scrolled away.
 data Window { left: Int, columns: Size, circumference: Int, beat_height: Int, top: Int }
-  where beat_height >= 2 and top >= 0
+  where beat_height >= 1 and top >= 0
 
 // Returns whether there are more ribbons than columns, so that some can't be seen.
 fn is_crowded(dance: Dance, room: Size) -> Bool { 2 * dance.pairs > room }
@@ -29,7 +36,18 @@ fn is_crowded(dance: Dance, room: Size) -> Bool { 2 * dance.pairs > room }
 // weave looks like stripes.
 pub fn hides_weave(dance: Dance, room: Size) -> Bool { room / dance.pairs == 2 }
 
-fn Window.new(dance: Dance, room: Size, rows: Size) -> Window {
+fn Window.new(dance: Dance, room: Size, rows: Size, texture: Texture, scale: Scale) -> Window {
+  usual = Window.usual(dance, room, rows)
+  beats = dance.beats.size
+  if scale is :usual or beats == 0 { return usual }
+
+  // Beats that were any shorter than the texture's detail would share cells, and their crossings
+  // would show the wrong ribbon. So a dance that's too long for that loses its top.
+  beat_height = max(min(2 * rows / beats, usual.beat_height), texture.detail)
+  Window { ..usual, beat_height, top: max(beats * beat_height - 2 * rows, 0) }
+}
+
+fn Window.usual(dance: Dance, room: Size, rows: Size) -> Window {
   // Giving every pair the same whole number of columns keeps the weave even.
   columns = if is_crowded(dance, room) { room } else { room / dance.pairs * dance.pairs }
 
@@ -71,11 +89,12 @@ pub fn draw(
   wardrobe: Wardrobe,
   picked: Dancer,
   texture: Texture,
+  scale: Scale,
   can_shade: Bool,
 ) {
   if frame.rows == 0 { return }
   rows = frame.rows - 1
-  window = Window.new(dance, frame.columns, rows)
+  window = Window.new(dance, frame.columns, rows, texture, scale)
   for row in 0..rows {
     for column in 0..window.columns {
       upper = window.strand(dance, column, 2 * row)
@@ -138,22 +157,36 @@ fn light_on(strand: Strand) -> Int {
 }
 
 // The pole fits in the room, and fills most of it.
-pub proof fn window_fits(dance: Dance, room: Size, rows: Size) {
+pub proof fn window_fits(dance: Dance, room: Size, rows: Size, texture: Texture, scale: Scale) {
   require room > 0
 
-  spec window = Window.new(dance, room, rows)
+  spec window = Window.new(dance, room, rows, texture, scale)
   claim 0 <= window.left and window.left + window.columns <= room and 2 * window.columns > room
 }
 
 // The weave is said to be hidden just when the pole that's drawn has two columns for each pair.
-pub proof fn weave_is_hidden_at_two_columns(dance: Dance, room: Size, rows: Size) {
-  claim hides_weave(dance, room) == (Window.new(dance, room, rows).columns == 2 * dance.pairs)
+pub proof fn weave_is_hidden_at_two_columns(
+  dance: Dance,
+  room: Size,
+  rows: Size,
+  texture: Texture,
+  scale: Scale,
+) {
+  claim hides_weave(dance, room)
+    == (Window.new(dance, room, rows, texture, scale).columns == 2 * dance.pairs)
 }
 
 // **The columns cover exactly one lap.** They go around the pole in steps that are as even as whole
 // bearings allow, and the step from the last column to the first is like any other.
-pub proof fn columns_cover_one_lap(dance: Dance, room: Size, rows: Size, column: Size) {
-  spec window = Window.new(dance, room, rows)
+pub proof fn columns_cover_one_lap(
+  dance: Dance,
+  room: Size,
+  rows: Size,
+  texture: Texture,
+  scale: Scale,
+  column: Size,
+) {
+  spec window = Window.new(dance, room, rows, texture, scale)
 
   require column < window.columns
 
@@ -175,11 +208,13 @@ pub proof fn drawn_edges_join(
   dance: Dance,
   room: Size,
   rows: Size,
+  texture: Texture,
+  scale: Scale,
   column: Size,
   a_lap_on: Size,
   half_row: Size,
 ) {
-  spec window = Window.new(dance, room, rows)
+  spec window = Window.new(dance, room, rows, texture, scale)
 
   require window.columns > 0, a_lap_on == column + window.columns
 
@@ -196,7 +231,7 @@ pub proof fn drawn_edges_join(
 
 // **Outside is on top, on the screen.** If there's a column for each ribbon, the cell in which two
 // dancers met shows the ribbon of the one who was farther from the pole. That holds at any size, in
-// satin and in threads, however far the pole has scrolled.
+// satin and in threads, in either view and however far the pole has scrolled.
 pub proof fn outside_is_drawn_on_top(
   dance: Dance,
   outer: Dancer,
@@ -204,6 +239,8 @@ pub proof fn outside_is_drawn_on_top(
   met: Size,
   room: Size,
   rows: Size,
+  texture: Texture,
+  scale: Scale,
   column: Size,
   half_row: Size,
 ) {
@@ -212,13 +249,13 @@ pub proof fn outside_is_drawn_on_top(
   require places.reach(dance, outer, met) > places.reach(dance, inner, met)
   require room >= 2 * dance.pairs
 
-  spec window = Window.new(dance, room, rows)
+  spec window = Window.new(dance, room, rows, texture, scale)
   spec met_in = met * window.beat_height / ticks_per_beat - window.top
 
   require column == window.column(places.bearing(dance, outer, met))
 
   // Satin draws that half of the cell, and threads draw the upper half.
-  require half_row == met_in or half_row == met_in - met_in % 2
+  require half_row == met_in or (texture is :threads and half_row == met_in - met_in % 2)
   require met_in >= 0
 
   claim column < window.columns
@@ -228,7 +265,7 @@ pub proof fn outside_is_drawn_on_top(
   spec beat = met / ticks_per_beat
   spec there = places.bearing(dance, outer, met)
   places.how_dancers_meet(dance, outer, inner, met)
-  prove window.beat_height == 2 or per_pair >= 5
+  prove window.beat_height <= 2 or per_pair >= 5
   one_pair_is_like_all(there, column, per_pair, dance.pairs)
   column_is_close(there, per_pair)
   half_row_is_close(met, window.beat_height, window.top + half_row)
@@ -258,12 +295,14 @@ pub proof fn ribbon_is_drawn_in_every_row(
   dancer: Dancer,
   room: Size,
   rows: Size,
+  texture: Texture,
+  scale: Scale,
   column: Size,
   half_row: Size,
 ) {
   require dancer.number < dance.pairs, room >= 2 * dance.pairs
 
-  spec window = Window.new(dance, room, rows)
+  spec window = Window.new(dance, room, rows, texture, scale)
   spec there = places.bearing(dance, dancer, min(window.depth(half_row), dance.now))
 
   require column == window.column(there)

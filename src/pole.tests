@@ -1,15 +1,15 @@
 import ./dance as history { Pairs }
 import ./figures { Figure, Ring }
 
-fn drawn(dance: Dance, size: (Int, Int), texture: Texture) -> Frame {
+fn drawn(dance: Dance, size: (Int, Int), texture: Texture, scale: Scale = :usual) -> Frame {
   var frame = Frame.new(size)
-  draw(edit frame, dance, Wardrobe.new(), places.dancer_at(0), texture, can_shade: true)
+  draw(edit frame, dance, Wardrobe.new(), places.dancer_at(0), texture, scale, can_shade: true)
   frame
 }
 
 // Returns the picture, with R for the grain of a rose's ribbon and t for a thorn's.
-fn sketch(dance: Dance, size: (Int, Int)) -> Text {
-  drawn(dance, size, :threads).text().replace(down_right, "R").replace(down_left, "t")
+fn sketch(dance: Dance, size: (Int, Int), scale: Scale = :usual) -> Text {
+  drawn(dance, size, :threads, scale).text().replace(down_right, "R").replace(down_left, "t")
 }
 
 test "before a dance, the ribbons hang straight down to their dancers, in the middle of the room" {
@@ -40,7 +40,8 @@ test "a long dance scrolls, and keeps the weaving and the loose ends in sight" {
 }
 
 test "a pole of one row shows the latest beat, and not just loose ribbons" {
-  picture = sketch(history.danced(6, List.filled(each(1, 2, 9), Figure.barbers_pole)), (48, 2))
+  dance = history.danced(6, List.filled(each(1, 2, 9), Figure.barbers_pole))
+  picture = sketch(dance, (48, 2), each(Scale.all))
   expect picture.lines()[0].contains("R") and not picture.contains("│")
 }
 
@@ -88,7 +89,7 @@ test "every ribbon hangs in sight if there's a column for each, and otherwise it
   frame = drawn(Dance.new(pairs), (48, 21), :satin)
   expect frame.text().contains("Widen the window") == (pairs > 24)
   if pairs <= 24 {
-    window = Window.new(Dance.new(pairs), 48, 20)
+    window = Window.usual(Dance.new(pairs), 48, 20)
     seen = List
       .filled_by(window.columns, column => window.bearing(column))
       .filter_map(at => cloth.strand_at(Dance.new(pairs), window.depth(39), at)?.dancer)
@@ -125,10 +126,10 @@ fn is_shade_of(color: Color, dancer: Dancer) -> Bool {
 }
 
 test "the painted columns show exactly one lap of the cloth, however many pairs there are" {
-  (size, texture) = (each(sizes), each(Texture.all))
+  (size, texture, scale) = (each(sizes), each(Texture.all), each(Scale.all))
   dance = medley(each(1, 2, 5, 7, 12, 24, 25, 60), each(130, 1001))
-  window = Window.new(dance, size.0, size.1 - 1)
-  for row, line in cells(drawn(dance, size, texture))[..size.1 - 1] {
+  window = Window.new(dance, size.0, size.1 - 1, texture, scale)
+  for row, line in cells(drawn(dance, size, texture, scale))[..size.1 - 1] {
     // The pole's width is read from the picture, so that a lost or a repeated column shows.
     painted = line.filter(((_, style)) => style.background is not :usual)
     expect painted.size > size.0 / 2 and line.size == (size.0 - painted.size) / 2 + painted.size
@@ -186,9 +187,14 @@ fn passing_outside(dance: Dance, tick: Size) -> List<Dancer> {
 }
 
 // Checks the cell of each crossing that hasn't scrolled away, and returns how many there were.
-fn checked_crossings(dance: Dance, size: (Int, Int), texture: Texture) -> Int {
-  window = Window.new(dance, size.0, size.1 - 1)
-  screen = cells(drawn(dance, size, texture))
+fn checked_crossings(
+  dance: Dance,
+  size: (Int, Int),
+  texture: Texture,
+  scale: Scale = :usual,
+) -> Int {
+  window = Window.new(dance, size.0, size.1 - 1, texture, scale)
+  screen = cells(drawn(dance, size, texture, scale))
   var crossings = 0
   for tick in places.half_beat..=dance.now by ticks_per_beat {
     half_row = tick * window.beat_height / ticks_per_beat - window.top
@@ -220,7 +226,7 @@ test "each crossing shows the outside ribbon, in both textures, before and after
     expect checked_crossings(dance, size, texture) >= pairs
   }
 
-  expect Window.new(dance, size.0, size.1 - 1).top > 0
+  expect Window.usual(dance, size.0, size.1 - 1).top > 0
 }
 
 test "each crossing shows the outside ribbon, down to one column for each ribbon" {
@@ -232,9 +238,49 @@ test "each crossing shows the outside ribbon, down to one column for each ribbon
   }
 }
 
+test "squeezed, every crossing is in sight, or as many of the latest as there's room for" {
+  (size, texture, pairs) = (each(sizes), each(Texture.all), each(1, 2, 6))
+  most_beats = if texture is :satin { 2 * (size.1 - 1) } else { size.1 - 1 }
+  var dance = Dance.new(pairs)
+  for figure in history.every_change()[..most_beats + 3] {
+    // This is out of step with the beat, so the picture is seen at every stage of a pass.
+    for _ in 0..ticks_per_beat + 1 { history.step(edit dance, figure) }
+    still_to_meet = if 0 < dance.now % ticks_per_beat < places.half_beat { 1 } else { 0 }
+    beats_met = min(dance.beats.size, most_beats) - still_to_meet
+    expect checked_crossings(dance, size, texture, :squeezed) == beats_met * pairs
+  }
+}
+
+test "squeezed beats are as tall as will fit, and one that's under way counts whole" {
+  // The pole has 19 rows, and a beat of four pairs usually takes 6 half-rows.
+  (beats, in_satin, in_threads) = each(
+    (1, 6, 6),
+    (6, 6, 6),
+    (7, 5, 5),
+    (9, 4, 4),
+    (12, 3, 3),
+    (13, 2, 2),
+    (19, 2, 2),
+    (20, 1, 2),
+    (39, 1, 2),
+  )
+  dance = medley(4, beats * ticks_per_beat - each(0, ticks_per_beat - 1))
+  expect Window.new(dance, 48, 19, :satin, :squeezed).beat_height == in_satin
+  expect Window.new(dance, 48, 19, :threads, :squeezed).beat_height == in_threads
+}
+
+test "squeezing leaves the marks below the pole, and a bare pole, as they are" {
+  (size, texture) = (each(sizes), each(Texture.all))
+  dance = medley(each(1, 5, 24, 60), each(0, 130, 1001))
+  usual = cells(drawn(dance, size, texture))
+  squeezed = cells(drawn(dance, size, texture, :squeezed))
+  expect squeezed.last() == usual.last()
+  if not dance.has_begun() { expect squeezed == usual }
+}
+
 test "below the pole, the outside dancer of each pass is the one in sight" {
   dance = medley(each(1, 5, 24), each(0..15) * ticks_per_beat + places.half_beat)
-  window = Window.new(dance, 48, 19)
+  window = Window.usual(dance, 48, 19)
   marks = cells(drawn(dance, (48, 20), :satin))[19]
   expect marks.count(((char, _)) => char != ' ') == dance.pairs
   for outer in passing_outside(dance, dance.now) {
@@ -263,7 +309,7 @@ test "at every tick, each ribbon is painted all the way from the weaving down to
 
 // Above each dancer hangs their own ribbon, or that of a dancer who's less than a place away.
 fn expect_loose_ribbons(dance: Dance, size: (Int, Int), texture: Texture) {
-  window = Window.new(dance, size.0, size.1 - 1)
+  window = Window.usual(dance, size.0, size.1 - 1)
   screen = cells(drawn(dance, size, texture))
   (dancers, lap) = (places.dancers(dance), places.circumference(dance))
   for dancer in dancers {

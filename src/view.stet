@@ -72,6 +72,7 @@ pub fn show(edit state: App, can_shade: Bool) {
           state.wardrobe,
           state.picked,
           state.texture,
+          :usual,
           can_shade,
         )
       )

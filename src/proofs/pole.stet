@@ -38,11 +38,11 @@ proof fn within_half_a_column(there: Int, per_pair: Int) {
 proof fn half_row_is_close(met: Int, beat_height: Int, half_row: Int) {
   spec met_in = met * beat_height / ticks_per_beat
 
-  require met >= 0, met % ticks_per_beat == half_beat, beat_height >= 2
-  require half_row == met_in or half_row == met_in - met_in % 2
+  require met >= 0, met % ticks_per_beat == half_beat, beat_height >= 1
+  require half_row == met_in or (beat_height >= 2 and half_row == met_in - met_in % 2)
 
   spec off = ((2 * half_row + 1) * ticks_per_beat / (2 * beat_height) - met).abs()
-  claim off <= if beat_height == 2 { 12 } else { 16 }
+  claim off <= if beat_height <= 2 { 12 } else { 16 }
 }
 
 proof fn met_at_a_standing_place(dance: Dance, a: Dancer, b: Dancer, met: Size) {
