@@ -6,7 +6,7 @@ import ./dyes { Wardrobe }
 import ./figures { Figure }
 import ./places { Dancer }
 import ./plans { Plan, as_danced }
-import ./pole { Texture }
+import ./pole { Scale, Texture }
 
 // The dancers move this often.
 pub const frame_time = 40ms
@@ -40,6 +40,7 @@ pub type Action =
   | new_dance
   | encore
   | switch_texture
+  | switch_scale
   | pick(Way)
   | recolor(Way)
   | recolor_ring
@@ -53,6 +54,7 @@ pub type App {
   pub readonly pace: Pace = :walking,
   pub readonly wardrobe: Wardrobe = Wardrobe.new(),
   pub readonly texture: Texture = :satin,
+  pub readonly scale: Scale = :usual,
   // The dancer whose ribbon is to be recolored.
   pub readonly picked: Dancer = places.dancer_at(0),
   // Why the last action was refused, why it changed the figure, or how a save went. That lasts
@@ -214,6 +216,7 @@ pub fn App.act(edit self, action: Action) {
   }
 
   claim (@texture != old @texture) == (action is :switch_texture)
+  claim (@scale != old @scale) == (action is :switch_scale)
   claim match action {
     :pick(way) => @picked == neighbor(@dance, old @picked, way) and @picked != old @picked
     :remove_pair if old @picked.number == @dance.pairs => @picked
@@ -250,6 +253,7 @@ pub fn App.act(edit self, action: Action) {
     :recolor_ring => @wardrobe.spread_dye(@picked, @dance.pairs)
     :next_palette => @wardrobe.next_palette()
     :switch_texture => @texture = if @texture is :satin { :threads } else { :satin }
+    :switch_scale => @scale = if @scale is :usual { :squeezed } else { :usual }
     :new_dance | :encore => {
       if action is :encore { @plan = :card(@dance.figures()) }
       @dance = Dance.new(@dance.pairs)

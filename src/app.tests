@@ -169,3 +169,16 @@ test "whatever was done, its card opens and gives the same pole" (steps: List<(A
     expect app.wardrobe.dye(dancer) == before.wardrobe.dye(dancer)
   }
 }
+
+test "whatever was done, switching the view made no other difference" (steps: List<(Action, u8)>) {
+  var app = each(App.new(), App.following(cards.parse(cards.may)))
+  var unswitched = copy app
+  for (action, frames) in steps {
+    app.act(:switch_scale)
+    app.wait(frames % 20)
+    app.act(action)
+    unswitched.wait(frames % 20)
+    unswitched.act(action)
+    expect App { ..app, scale: unswitched.scale } == unswitched
+  }
+}

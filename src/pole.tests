@@ -116,8 +116,8 @@ pub fn cells(frame: Frame) -> List<List<(Char, Style)>> {
     .map(runs => runs.flat_map(run => run.text.char_list().map(char => (char, run.style))))
 }
 
-fn is_shade_of(color: Color, dancer: Dancer) -> Bool {
-  rgb = Wardrobe.new().dye(dancer).rgb()
+pub fn is_shade_of(color: Color, dancer: Dancer, wardrobe: Wardrobe = Wardrobe.new()) -> Bool {
+  rgb = wardrobe.dye(dancer).rgb()
   for light in reverse 48..=105 {
     if color == ink.lit(rgb, light) { return true }
   }
@@ -176,7 +176,7 @@ table thread_for(figure: Figure, ring: Ring) -> Str {
 }
 
 // Watches the dancers at one tick, and returns those who are passing outside another.
-fn passing_outside(dance: Dance, tick: Size) -> List<Dancer> {
+pub fn passing_outside(dance: Dance, tick: Size) -> List<Dancer> {
   dancers = places.dancers(dance)
   dancers.filter(
     outer => dancers.any(

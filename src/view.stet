@@ -5,7 +5,7 @@ import ./app { Action, App, frame_time }
 import ./figures { Figure }
 import ./green
 import ./ink
-import ./pole
+import ./pole { Scale }
 
 // The side panel's share of the screen, which leaves 48 of 80 columns for the pole.
 const side_percent: u8 = 39
@@ -17,23 +17,26 @@ const muted = Style { dim: true }
 const strong = Style { bold: true }
 const alert = Style { color: :yellow, bold: true }
 
-const key_help: List<(Text, Text)> = [
-  ("space", "dance/pause"),
-  ("r", "reverse"),
-  (".", "beat"),
-  ("↑↓", "pace"),
-  ("+-", "pairs"),
-  ("n", "new"),
-  ("e", "encore"),
-  ("q", "quit"),
-  ("1-{Figure.all.size}", "figure"),
-  ("←→", "pick"),
-  ("c/C", "recolor"),
-  ("a", "all its ring"),
-  ("p", "palette"),
-  ("t", "texture"),
-  ("s", "save"),
-]
+fn key_help(scale: Scale) -> List<(Text, Text)> {
+  [
+    ("space", "dance/pause"),
+    ("r", "reverse"),
+    (".", "beat"),
+    ("↑↓", "pace"),
+    ("+-", "pairs"),
+    ("n", "new"),
+    ("e", "encore"),
+    ("q", "quit"),
+    ("1-{Figure.all.size}", "figure"),
+    ("←→", "pick"),
+    ("c/C", "color"),
+    ("a", "ring"),
+    ("p", "palette"),
+    ("t", "texture"),
+    ("v", if scale is :usual { "squeeze" } else { "stretch" }),
+    ("s", "save"),
+  ]
+}
 
 table action_for(key: Key) -> Action? {
   :char(' ')               => :start_or_pause
@@ -46,6 +49,7 @@ table action_for(key: Key) -> Action? {
   :char('n')               => :new_dance
   :char('e')               => :encore
   :char('t')               => :switch_texture
+  :char('v')               => :switch_scale
   :left                    => :pick(:previous)
   :right                   => :pick(:next)
   :char('c')               => :recolor(:next)
@@ -72,7 +76,7 @@ pub fn show(edit state: App, can_shade: Bool) {
           state.wardrobe,
           state.picked,
           state.texture,
-          :usual,
+          state.scale,
           can_shade,
         )
       )
@@ -80,7 +84,7 @@ pub fn show(edit state: App, can_shade: Bool) {
     })
   })
 
-  help_lines()
+  help_lines(state.scale)
 }
 
 fn handle_keys(edit state: App) {
@@ -162,8 +166,8 @@ fn figure_menu(state: App) {
 }
 
 // No-break spaces keep each key on the same line as its meaning.
-fn help_lines() {
-  ui.styled_text(key_help.flat_map(((keys, meaning)) => [
+fn help_lines(scale: Scale) {
+  ui.styled_text(key_help(scale).flat_map(((keys, meaning)) => [
     Run { text: keys, style: strong },
     Run { text: " {meaning}".replace(" ", "\u{a0}") + "  ", style: muted },
   ]))

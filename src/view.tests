@@ -2,6 +2,7 @@ import file_details
 import io
 import system { FakeDisk }
 import ./cards
+import ./dance { ticks_per_beat }
 import ./dyes { Dye }
 import ./places
 
@@ -210,6 +211,7 @@ const listed_keys: List<(Text, Action)> = [
   ("a", :recolor_ring),
   ("p", :next_palette),
   ("t", :switch_texture),
+  ("v", :switch_scale),
 ]
 
 test "each key does what it's listed for, before a dance and during one" {
@@ -281,6 +283,7 @@ test "no dancer drops out of sight as they pass" {
 test "it draws at any size, with few dancers or many" {
   var player = Player.new((each(0, 1, 7, 40, 131), each(0, 1, 4, 41)))
   _ = player.play(each("-----", "+".repeat(60)))
+  _ = player.play(each("", "v"))
   _ = player.play(" ", 3)
   expect player.state.dance.now == 9
 }
@@ -419,11 +422,12 @@ test "an encore forgets a basket that was called but not danced" {
 }
 
 test "the key help takes two lines at 80 columns" {
+  (keys, word) = each(("", "squeeze"), ("v", "stretch"), ("vv", "squeeze"))
   var player = Player.new()
-  screen = player.look().text().replace("\u{a0}", " ")
+  screen = player.play(keys).text().replace("\u{a0}", " ")
   expect screen.lines()[22..].map(line => line.trim_end()) == [
     "space dance/pause  r reverse  . beat  ↑↓ pace  +- pairs  n new  e encore  q quit",
-    "1-7 figure  ←→ pick  c/C recolor  a all its ring  p palette  t texture  s save",
+    "1-7 figure  ←→ pick  c/C color  a ring  p palette  t texture  v {word}  s save",
   ]
 }
 
@@ -497,4 +501,116 @@ test "a dance that can't be saved goes on" {
   player.expect_after("s", ["Couldn't save the dance."])
   player.expect_after(".", ["Paused · beat 2/100000 · Barber's pole"], frames: 20)
   expect io.list_names(".").is_empty()
+}
+
+const may_finished = "Finished · beat 12/12 · Basket, in couples"
+
+fn Player.finished(card: Str) -> Player {
+  var player = Player.open(card)
+  _ = player.play(" ", whole_dance)
+  player
+}
+
+// Checks that the pole, which has to fill its 48 columns, shows the beats from `first` on at this
+// many half-rows each. Returns how many crossings that is.
+fn Player.checked_crossings(edit self, beat_height: Size, first: Size = 0) -> Int {
+  screen = @look()
+  rows = pole.cells(screen)[1..screen.rows - 4]
+  dance = @state.dance
+  var crossings = 0
+  for beat in first..dance.beats.size {
+    tick = beat * ticks_per_beat + places.half_beat
+    half_row = (beat - first) * beat_height + beat_height / 2
+    for outer in pole.passing_outside(dance, tick) {
+      column = 32 + places.bearing(dance, outer, tick) * 48 / places.circumference(dance)
+      (char, style) = rows[half_row / 2][column]
+      color = if char == '▀' and half_row % 2 == 1 { style.background } else { style.color }
+      expect pole.is_shade_of(color, outer, @state.wardrobe)
+      crossings += 1
+    }
+  }
+
+  crossings
+}
+
+// Returns how many of the pole's rows have only loose ribbons, which threads draw straight down.
+fn Player.loose_rows(edit self) -> Int {
+  rows = @play("t").text().lines().map(line => copy line.char_list())
+  _ = @play("t")
+  rows.count(row => row.size > 32 and row[32..].has('│') and row[32..].all(c => c is '│' | ' '))
+}
+
+test "v changes nothing but the key help while the weave is short" {
+  var player = Player.new(), usual = Player.new()
+  player.expect_after("v", ["Press space to dance"])
+  for _ in 0..5 {
+    expect player.look().runs()[..22] == usual.look().runs()[..22]
+    player.single_beats(1)
+    usual.single_beats(1)
+  }
+
+  expect player.look().runs()[..22] == usual.look().runs()[..22]
+}
+
+test "v brings a whole card into sight, and v again gives back the screen" {
+  var player = Player.finished(cards.may)
+  before = player.look().runs()
+  player.expect_after("v", [may_finished])
+  expect player.checked_crossings(beat_height: 3) == 48 and player.loose_rows() == 1
+  expect player.play("v").runs() == before
+}
+
+test "beats that fit keep their usual height, and the loose ribbons get the rest" {
+  var player = Player.finished("figure 2 for 9")
+  expect player.checked_crossings(beat_height: 4, first: 2) == 7 * 6
+  _ = player.play("v")
+  expect player.checked_crossings(beat_height: 4) == 9 * 6 and player.loose_rows() == 1
+}
+
+test "the fit follows the dancing, and unwinding shows each earlier picture again" {
+  var player = Player.new(), earlier = List<List<List<Run>>>()
+  _ = player.play("v")
+  for index, beat_height in [4, 4, 4, 4, 4, 4, 4, 4, 4, 3, 3, 3, 2, 2, 2, 2] {
+    earlier.push(picture(player.look()))
+    if index == 8 { _ = player.play("3") }
+    player.single_beats(1)
+    expect player.checked_crossings(beat_height) == (index + 1) * 6
+  }
+
+  _ = player.play("r")
+  for expected in reverse earlier { expect picture(player.play(".", 20)) == expected }
+}
+
+test "the fit follows the window's size" {
+  var player = Player.finished(cards.may)
+  squeezed = player.play("v").runs()
+  player.session.resize((80, 50))
+  expect player.checked_crossings(beat_height: 6) == 48
+  player.session.resize((80, 24))
+  expect player.look().runs() == squeezed
+}
+
+test "the squeezed view works in threads, isn't saved, and lasts through e and n" {
+  var player = Player.finished(cards.may)
+  _ = player.play("s")
+  squeezed = player.play("vt")
+  expect not squeezed.text().contains("▀") and player.checked_crossings(beat_height: 3) == 48
+  player.expect_after("s", ["Saved as maypole-2.txt."])
+  expect io.read_text("maypole-2.txt") == io.read_text("maypole-1.txt")
+  expect player.play(each("e ", "n "), whole_dance).runs() == squeezed.runs()
+}
+
+test "the dancers carry on past v" {
+  var player = Player.open(cards.may), afterward = Player.finished(cards.may)
+  player.expect_after(" ", ["Weaving · beat 3/12"], frames: 40)
+  player.expect_after("v", [may_finished], frames: whole_dance)
+  expect player.look().runs() == afterward.play("v").runs()
+}
+
+test "a dance that's too long to fit shows its latest beats, with every crossing right" {
+  var player = Player.open("figure 1 for 20 / figure 3 for 10 / figure 6 for 11")
+  player.expect_after("v" + "\x1b[A".repeat(4) + " ", ["Finished · beat 41/41"], frames: 41 * 4)
+  expect player.checked_crossings(beat_height: 1, first: 41 - 38) == 38 * 6
+  _ = player.play("t")
+  expect player.checked_crossings(beat_height: 2, first: 41 - 19) == 19 * 6
 }
