@@ -217,6 +217,12 @@ pub fn App.act(edit self, action: Action) {
 
   claim (@texture != old @texture) == (action is :switch_texture)
   claim (@scale != old @scale) == (action is :switch_scale)
+
+  // **The view is only a view.** That also covers any field that's added later.
+  claim if action is :switch_scale {
+    identical(self, App { ..old self, scale: @scale, notice: none })
+  }
+
   claim match action {
     :pick(way) => @picked == neighbor(@dance, old @picked, way) and @picked != old @picked
     :remove_pair if old @picked.number == @dance.pairs => @picked

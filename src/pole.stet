@@ -164,6 +164,53 @@ pub proof fn window_fits(dance: Dance, room: Size, rows: Size, texture: Texture,
   claim 0 <= window.left and window.left + window.columns <= room and 2 * window.columns > room
 }
 
+// Returns whether all of a beat, counted from 0, lies within this many rows.
+spec fn Window.shows_beat(self, beat: Int, rows: Int) -> Bool {
+  @top <= beat * @beat_height and (beat + 1) * @beat_height <= @top + 2 * rows
+}
+
+// **The latest beat is in sight,** in either view, and that's all of it even if it's under way.
+pub proof fn latest_beat_is_in_sight(
+  dance: Dance,
+  room: Size,
+  rows: Size,
+  texture: Texture,
+  scale: Scale,
+) {
+  require dance.has_begun(), rows > 0
+
+  claim Window.new(dance, room, rows, texture, scale).shows_beat(dance.beats.size - 1, rows)
+}
+
+// The squeezed view shows every beat, or else the latest ones: two for each row in satin, and one
+// in threads.
+pub proof fn squeezed_weave_is_in_sight(
+  dance: Dance,
+  room: Size,
+  rows: Size,
+  texture: Texture,
+  beat: Size,
+) {
+  spec most_beats = if texture is :satin { 2 * rows } else { rows }
+
+  require beat < dance.beats.size, dance.beats.size - beat <= most_beats
+
+  spec window = Window.new(dance, room, rows, texture, :squeezed)
+  claim window.shows_beat(beat, rows)
+  claim if dance.beats.size <= most_beats { window.top == 0 }
+}
+
+// Squeezed beats are as tall as will fit, but never taller than usual, and the width is unchanged.
+pub proof fn squeezing_only_shortens_beats(dance: Dance, room: Size, rows: Size, texture: Texture) {
+  spec usual = Window.new(dance, room, rows, texture, :usual)
+  spec squeezed = Window.new(dance, room, rows, texture, :squeezed)
+
+  claim squeezed.beat_height <= usual.beat_height
+  claim squeezed.beat_height == usual.beat_height
+    or dance.beats.size * (squeezed.beat_height + 1) > 2 * rows
+  claim squeezed == Window { ..usual, beat_height: squeezed.beat_height, top: squeezed.top }
+}
+
 // The weave is said to be hidden just when the pole that's drawn has two columns for each pair.
 pub proof fn weave_is_hidden_at_two_columns(
   dance: Dance,
@@ -266,6 +313,8 @@ pub proof fn outside_is_drawn_on_top(
   spec there = places.bearing(dance, outer, met)
   places.how_dancers_meet(dance, outer, inner, met)
   prove window.beat_height <= 2 or per_pair >= 5
+  prove window.columns == per_pair * dance.pairs and window.circumference == dance.pairs * spacing
+  prove texture is :satin or (window.beat_height >= 2 and window.top % 2 == 0)
   one_pair_is_like_all(there, column, per_pair, dance.pairs)
   column_is_close(there, per_pair)
   half_row_is_close(met, window.beat_height, window.top + half_row)
@@ -275,6 +324,9 @@ pub proof fn outside_is_drawn_on_top(
 
   if window.depth(half_row) returns depth {
     if window.bearing(column) returns at {
+      prove at == column_middle(column, per_pair)
+      prove (depth - met).abs() <= if window.beat_height <= 2 { 12 } else { 16 }
+
       // The cell's point is so close to the meeting that neither ribbon can have drifted off it.
       spec speed = if dance.beats[beat].figure.standing is none { 1 } else { 2 }
       prove (at - there).abs() + (depth - met).abs() * speed < cloth.woven_half_width
@@ -283,6 +335,7 @@ pub proof fn outside_is_drawn_on_top(
       // The inner one lies there too, so this is a point of the crossing.
       lies_near_the_meeting(dance, inner, met, depth, at)
       cloth.outside_is_on_top_all_across(dance, outer, inner, met, depth, at)
+      prove if window.deepest(dance) returns deepest { depth <= deepest }
     }
   }
 }
