@@ -314,6 +314,8 @@ pub proof fn outside_is_drawn_on_top(
   places.how_dancers_meet(dance, outer, inner, met)
   prove window.beat_height <= 2 or per_pair >= 5
   prove window.columns == per_pair * dance.pairs and window.circumference == dance.pairs * spacing
+
+  // In threads, no two beats' crossings share a row.
   prove texture is :satin or (window.beat_height >= 2 and window.top % 2 == 0)
   one_pair_is_like_all(there, column, per_pair, dance.pairs)
   column_is_close(there, per_pair)
@@ -324,9 +326,6 @@ pub proof fn outside_is_drawn_on_top(
 
   if window.depth(half_row) returns depth {
     if window.bearing(column) returns at {
-      prove at == column_middle(column, per_pair)
-      prove (depth - met).abs() <= if window.beat_height <= 2 { 12 } else { 16 }
-
       // The cell's point is so close to the meeting that neither ribbon can have drifted off it.
       spec speed = if dance.beats[beat].figure.standing is none { 1 } else { 2 }
       prove (at - there).abs() + (depth - met).abs() * speed < cloth.woven_half_width
