@@ -251,6 +251,12 @@ test "squeezed, every crossing is in sight, or as many of the latest as there's 
   }
 }
 
+test "squeezed, the longest card's dance shows its latest beats" {
+  dance = medley(24, 100_000 * ticks_per_beat)
+  expect checked_crossings(dance, (48, 20), :satin, :squeezed) == 38 * 24
+  expect checked_crossings(dance, (48, 20), :threads, :squeezed) == 19 * 24
+}
+
 test "squeezed beats are as tall as will fit, and one that's under way counts whole" {
   // The pole has 19 rows, and a beat of four pairs usually takes 6 half-rows.
   (beats, in_satin, in_threads) = each(

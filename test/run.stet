@@ -51,7 +51,7 @@ fn dance_by_hand(terminal: net.Conn, edit screen: tui.Pane) {
   wait_for(terminal, edit screen, "Press space to dance")
 }
 
-// Opens the largest card, and saves from it onto the real disk.
+// Opens the largest card, squeezes its pole, and saves from it onto the real disk.
 fn dance_the_largest_card(program: exec.Command) {
   header = "pairs 1000\nroses{" gold lime".repeat(500)}\nthorns{" sky".repeat(1000)}\n"
   two_beats = "figure 6 for 1\nfigure 3 for 1\n"
@@ -60,10 +60,12 @@ fn dance_the_largest_card(program: exec.Command) {
   run("{program} largest.txt", (terminal, edit screen) => {
     for (keys, text) in [
       ("", "Press space to dance"),
+      ("v", "stretch"),
       (".", "Paused · beat 1/100000 · Basket, in couples"),
       (".", "Paused · beat 2/100000 · Roses stand still"),
       ("s", "Saved as maypole-2.txt."),
       ("e ", "Finished · beat 2/2 · Roses stand still"),
+      ("v", "squeeze"),
     ] {
       terminal.add(keys.bytes)
       wait_for(terminal, edit screen, text)
