@@ -24,6 +24,7 @@ It looks best at 80 by 24 or larger, with 256 colors or more. For a first dance,
 | `a` | Give its color to all of its ring |
 | `p` | Next palette |
 | `t` | Switch between satin and threads. Threads can be read without color |
+| `v` | Squeeze the pole to see the whole weave. Again to stretch it back |
 | `q` | Quit |
 
 | Figure | How it's danced |
@@ -37,6 +38,11 @@ It looks best at 80 by 24 or larger, with 256 colors or more. For a first dance,
 | 7 Barber's pole | The roses stay outside, and wrap the pole in a spiral |
 
 The basket is danced in couples, so it takes an even number of pairs. With an odd number, `6` is refused. If the basket is called and you add or remove a pair, the figure becomes over two, under two.
+
+## Seeing the whole pole
+The pole scrolls as the weave grows. `v` shortens the beats to bring all of it into sight, and keeps it fitted as you dance, unwind or resize the window. It works at any time, and lasts through `n` and `e`.
+
+A beat needs half a row in satin, or a row in threads, to show its crossings. So at 80 by 24 the pole holds 38 beats in satin and 19 in threads. Of a longer dance you see the latest ones, and a taller window shows more. At half a row, only the crossings show and nothing between them, so the barber's pole hides the thorns' ribbons.
 
 ## Dance cards
 A card is a text file that plans a dance. Give its name to the program, and press space.
@@ -68,7 +74,7 @@ These hold for any number of pairs and any sequence of figures, including after 
 
 **Outside is on top** (src/cloth.stet, src/pole.stet)
 - Wherever the ribbons of two dancers who have met lie over each other at that crossing, the one on top is that of the dancer who was farther from the pole.
-- If there's a column for each ribbon, the screen's cell where they met is given that ribbon, at any size, in both textures and however far the pole has scrolled. The proof stops at which ribbon a cell shows. Its color and character, and putting it on the screen, are only tested.
+- If there's a column for each ribbon, the screen's cell where they met is given that ribbon, at any size, in both textures and both views, and however far the pole has scrolled. The proof stops at which ribbon a cell shows. Its color and character, and putting it on the screen, are only tested.
 
 **Nobody collides** (src/places.stet)
 - Two dancers who pass are at least a lane apart, and nobody jumps, even at a change of figure. That's about where they are. Keeping them apart in the view from above is only tested.
@@ -105,6 +111,11 @@ These hold for any number of pairs and any sequence of figures, including after 
 **Saving harms nothing** (src/main.stet, src/app.stet)
 - The program's only way to write is the standard library's call that refuses a name that's taken. Choosing the lowest free number, and leaving no file after a failure, are only tested.
 - Saving changes nothing in the dance, and the dancers carry on.
+
+**What's in sight** (src/pole.stet, src/app.stet)
+- In either view, all of the latest beat lies within the pole's rows, if it has any.
+- In the squeezed view so does every beat, up to two for each row in satin and one in threads. Of a longer dance, that many of the latest do. The beats are as many half-rows tall as will fit, but no taller than usual, and the pole keeps its width. That those rows get painted is only tested.
+- Switching the view changes nothing else, but for clearing the status line's message, and no other action or frame switches it. That the pole is afterward exactly as if you had never switched is only tested.
 
 **The controls** (src/app.stet, src/dyes.stet, src/pole.stet)
 - Each action does its job and changes nothing else, and is refused only for the reason that it gives. That reason is true for as long as it's given, and so is the message that over two has replaced the basket. That the messages about saving match what's on the disk is only tested. Picking a ribbon is proved to pick another one. That it's the next one along is only tested.
