@@ -72,55 +72,59 @@ With only two columns for each pair, as with 17 to 24 pairs at 80 by 24, the cro
 ## What's proved
 These hold for any number of pairs and any sequence of figures, including after unwinding.
 
+The proofs cover the dance, where each dancer is, and which ribbon belongs at each spot on the pole. **They stop short of the screen.** Painting the pole and the view from above, the status line's words, and which key does what are only tested. What's said here about the screen's cells needs a column for each ribbon, which is up to 24 pairs at 80 by 24.
+
 **Outside is on top** (src/cloth.stet, src/pole.stet)
-- Wherever the ribbons of two dancers who have met lie over each other at that crossing, the one on top is that of the dancer who was farther from the pole.
-- If there's a column for each ribbon, the screen's cell where they met is given that ribbon, at any size, in both textures and both views, and however far the pole has scrolled. The proof stops at which ribbon a cell shows. Its color and character, and putting it on the screen, are only tested.
+- Where two dancers passed, the ribbon of the one who was farther from the pole is on top, all across the crossing.
+- The cell where they passed is given that ribbon, in both textures and both views, however far the pole has scrolled.
 
 **Nobody collides** (src/places.stet)
-- Two dancers who pass are at least a lane apart, and nobody jumps, even at a change of figure. That's about where they are. Keeping them apart in the view from above is only tested.
+- There are three lanes: inside, middle and outside. Two dancers who pass are in different ones, and nobody jumps, even at a change of figure.
 
 **No ribbon breaks** (src/cloth.stet, src/pole.stet)
-- Every point on a dancer's path shows their own ribbon, unless the dancer who's passing outside them covers it. It comes out again between any two crossings. That's on the cloth, and a coarse screen can miss so short a stretch.
-- If there's a column for each ribbon, none falls between two columns. In every row, woven or loose, the cell on a dancer's path is given their ribbon or one of the other ring. That a loose ribbon is only hidden by a dancer close by is only tested.
-- The screen's columns fit their room and go exactly once around the pole, in even steps. The ribbon that would come next beyond one edge is the one at the other. That every column gets painted is only tested.
+- Each ribbon follows its dancer. It's only covered by the ribbon of a dancer who passes outside them, and it comes out again between any two crossings.
+- Less is proved of the screen: in every row, the cell on a dancer's path is given their ribbon or one of the other ring. So a ribbon that keeps going under can vanish when the pole is narrow or squeezed. That a loose ribbon is only hidden by a dancer close by is only tested.
+- The screen's columns fit the window and go exactly once around the pole, in even steps. A ribbon that leaves one edge carries on from the other.
 
 **Backward undoes forward** (src/dance.stet, src/unwinding.stet)
-- Dancing for any number of frames with any calls or a card, reversing, and letting as many frames go by gives exactly the dance that there was before, if you didn't reach a card's end on the way.
-- However you pause, reverse, call figures or change the pace, the dance is exactly as it was whenever it's back at the same moment, unless you've gone back past that moment or started anew. That the pictures come back with it is only tested.
+- Dance for a while with any figures, reverse, and unwind for as long at the same pace. The dance is then exactly as it was, unless a card's end stopped it on the way.
+- However you pause, reverse, call figures or change the pace, the dance is the same whenever it's back at the same moment. That lasts until you unwind past that moment, or press `n` or `e`.
 
 **What's woven stays woven** (src/app.stet, src/cloth.stet)
-- Once a dance has begun, no action but starting anew or an encore changes its record or its number of pairs. Dancing on only adds to the record, and unwinding only takes from its end.
-- Dancing on never changes which ribbon is on top where two dancers met, and changes nothing in the cloth above the last two beats.
+- Dancing on only adds to the dance, and unwinding only takes from its end. Once it has begun, nothing else changes it or its number of pairs, except `n` and `e`.
+- Dancing on never changes which ribbon is on top where two dancers passed, or anything in the weave above the last two beats.
 
 **A figure is what it's called** (src/rhythms.stet, src/dance.stet, src/app.stet)
-- Each beat that begins is of the figure that was called last, or the card's, and in it every dancer passes one of the other ring.
+- Each new beat has the figure that was called last, or the card's, and in it every dancer passes one of the other ring.
+- However you press the keys, the basket is never danced with an odd number of pairs. If a pair joins or leaves and makes it odd, over two takes the basket's place.
 - For as long as a figure lasts, every dancer of both rings goes over and under as the table above says.
-- Whatever you do, in any order and however fast, no beat of the basket is danced with an odd number of pairs.
-- A ring that stands doesn't go around the pole, and everyone else does. If it was weaving in the beat before, it takes half a beat to step to the middle lane, and from then on doesn't move at all.
+- A ring that stands doesn't go around the pole, and everyone else does. If it was weaving, it takes half a beat to step to the middle lane, and then doesn't move at all.
 
-**In step with the card** (src/app.stet)
-- While a card is followed, whatever you do, every woven beat is the card's figure for that beat, with over two for a basket if the pairs are odd. Nobody dances past its end.
-- Only a call that isn't refused, or an encore, takes the card away.
-- A card that opens has at most 1,000 pairs and 100,000 beats, and no basket with odd pairs (src/cards.stet). That it's read as it's written, and which line is blamed, are only tested.
+**In step with the card** (src/app.stet, src/cards.stet)
+- While a card is followed, every woven beat has the card's figure for that beat, and nobody dances past its end.
+- Only calling a figure, or an encore, takes the card away. A call that's refused doesn't.
+- A card that opens has at most 1,000 pairs and 100,000 beats, and no basket with odd pairs. That good cards open and are read as they're written, and which line of a bad one is blamed, are only tested.
 
 **A saved dance comes back** (src/replays.stet, src/app.stet)
 - An encore, and the card that `s` saves, have the same pairs in the same colors, and the figure of every woven beat.
-- However those pairs get to that card's end, the record of their dance is the one that was saved, with its last beat finished. That the picture is the same is only tested.
-- That the file's text opens as that very card is checked on every save, and nothing is written if it doesn't. That every dance within a file's limits passes the check is only tested.
+- With those pairs, following that card to its end gives the dance that was saved, with its last beat finished.
+- That the file opens as that very card is checked on every save, and nothing is written if it doesn't. That every dance within a file's limits passes the check is only tested.
 
 **Saving harms nothing** (src/main.stet, src/app.stet)
-- The program's only way to write is the standard library's call that refuses a name that's taken. Choosing the lowest free number, and leaving no file after a failure, are only tested.
+- The program writes files in just one way, which refuses a name that's taken. Choosing the lowest free number, leaving no file after a failure, and truly reporting how the save went are only tested.
 - Saving changes nothing in the dance, and the dancers carry on.
 
 **What's in sight** (src/pole.stet, src/app.stet)
-- In either view, all of the latest beat lies within the pole's rows, if it has any.
-- In the squeezed view so does every beat, up to two for each row in satin and one in threads. Of a longer dance, that many of the latest do. The beats are as many half-rows tall as will fit, but no taller than usual, and the pole keeps its width. That those rows get painted is only tested.
-- Switching the view changes nothing else, but for clearing the status line's message, and no other action or frame switches it. That the pole is afterward exactly as if you had never switched is only tested.
+- In either view, all of the latest beat is in sight, if the pole has a row to show it in.
+- Squeezed, every beat is in sight, up to two beats for each of the pole's rows in satin, or one in threads. Of a longer dance, only that many of the latest are.
+- Squeezed beats are as tall as will fit, in steps of half a row, and never taller than usual. The pole keeps its width.
+- Only `v` switches the view, and all else that it does is clear the status line's message. That the pole is afterward exactly as if you had never switched is only tested.
 
 **The controls** (src/app.stet, src/dyes.stet, src/pole.stet)
-- Each action does its job and changes nothing else, and is refused only for the reason that it gives. That reason is true for as long as it's given, and so is the message that over two has replaced the basket. That the messages about saving match what's on the disk is only tested. Picking a ribbon is proved to pick another one. That it's the next one along is only tested.
-- A frame moves the dancers by exactly their pace. They stop by themselves only at the bare pole, or at the end of a card or a single beat.
-- The weave counts as hidden just when the pole has two columns for each pair. That the status line then asks for a wider window is only tested.
+- Each control does its job and changes nothing else. ← and → are only proved to pick another ribbon. That it's the next one along is only tested.
+- A control is refused only for the reason that it gives. That reason stays true for as long as it's given, and so does the message that over two has replaced the basket.
+- Each frame moves the dancers by exactly their pace. They stop by themselves only at the bare pole, or at the end of a card or a single beat.
+- The check behind "Widen the window to see the weave." finds just the poles that have two columns for each pair. It doesn't cover a weave that's hidden by squeezing.
 
 ## What's only tested
 - Which ribbon shows at the cloth's other points, such as along a ribbon's edges and where two touch before their dancers have met, against a slow model that just watches the dancers.
