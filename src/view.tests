@@ -614,3 +614,30 @@ test "a dance that's too long to fit shows its latest beats, with every crossing
   _ = player.play("t")
   expect player.checked_crossings(beat_height: 2, first: 41 - 19) == 19 * 6
 }
+
+// Returns what the status line says, at 80 columns.
+fn Player.status(edit self) -> Text {
+  var status = ""
+  for char in @look().text().lines()[0].char_list()[32..] { status.push_char(char) }
+  status.trim_end()
+}
+
+test "a save's message counts the beats that the file lacks, and unwinding loses none" {
+  var player = Player.open("pairs 4 / figure 1 for 4 / figure 6 for 8")
+  _ = player.play(" ", 40)
+  player.expect_after("s", ["Saved as maypole-1.txt."], frames: 8)
+  _ = player.play("", 1)
+  expect player.status() == "Saved only 3 of 4 beats as maypole-1.txt."
+  player.expect_after("", ["Saved only 3 of 12 beats as maypole-1.txt."], frames: whole_dance)
+  player.expect_after("s", ["Saved as maypole-2.txt."])
+  expect cards.parse(io.read("maypole-2.txt")).figures.size == 12
+
+  _ = player.play("r ", 20)
+  _ = player.play("s")
+  while player.state.dance.has_begun() {
+    expect player.status() == "Saved as maypole-3.txt."
+    _ = player.play("", 1)
+  }
+
+  expect player.status() == "Press space to dance"
+}
