@@ -641,3 +641,33 @@ test "a save's message counts the beats that the file lacks, and unwinding loses
 
   expect player.status() == "Press space to dance"
 }
+
+test "whatever was done, the status line says how much of the pole the saved file has" (
+  steps: List<(Action, u8)>,
+) {
+  var player = each(Player.new(), Player.open(cards.may))
+  player.session.resize((80, 6))
+  _ = player.play("\x1b[A".repeat(4) + " ", 13)
+  for (action, frames) in steps {
+    player.state.act(action)
+    if not player.state.dance.has_begun() { continue }
+    _ = player.play("s")
+    in_file = cards.parse(io.read("maypole-1.txt")).figures
+    for _ in 0..=frames % 12 {
+      on_pole = player.state.dance.figures()
+      if on_pole.is_empty() {
+        expect not player.status().contains("Saved")
+      } else if in_file.first_items(on_pole.size) == on_pole {
+        expect player.status() == "Saved as maypole-1.txt."
+      } else {
+        expect on_pole.first_items(in_file.size) == in_file
+        expect player.status()
+          == "Saved only {in_file.size} of {on_pole.size} beats as maypole-1.txt."
+      }
+
+      player.state.advance()
+    }
+
+    io.remove("maypole-1.txt")
+  }
+}
