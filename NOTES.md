@@ -17,6 +17,7 @@
 11. **Saving harms nothing.** It never changes a file that's already there.
 12. **The view is only a view.** `v` changes nothing in the dance. Back in the usual view, the pole is exactly as if it had never been pressed.
 13. **The latest beat is in sight,** in either view, if the pole has a row to show it in.
+14. **"Saved as" means all of it.** The screen says so only while that file has every beat on the pole.
 
 ## Other rules
 - The pole is cut open at the top of the view from above, and is seen from outside, so the roses' ribbons run down to the right.
@@ -50,5 +51,6 @@
 - A call that isn't refused sets the card aside for good, and doesn't start the dancers. `n` doesn't bring the card back.
 - `+` and `-` keep the card. While the pairs are odd, its baskets are danced, marked and saved as over two. The key that makes them odd says so if the card has a basket. With even pairs they're baskets again.
 - `s` saves the pairs, their colors and the woven beats, and a beat that's under way counts whole. The file is maypole-N.txt in the current folder, with the lowest N from 1 that no file, folder or link has. If it can't be written, or exceeds a file's limits, no file is left: "Couldn't save the dance." If the whole file is in place and the disk only fails to sync its folder, it counts as saved.
+- As soon as a beat begins that isn't in the file, "Saved as maypole-1.txt." becomes "Saved only 3 of 4 beats as maypole-1.txt." The second number is the beats that have begun, and follows the dance. Both are plain digits, as in "beat 1200". Unwinding leaves the message as it is.
 - `e` starts anew as `n` does, following a card of the beats that `s` would save. The limits of 1,000 pairs and 100,000 beats are only on files, so an encore may exceed them.
 - With nothing woven, `s` and `e` are refused: "Nothing is woven yet."

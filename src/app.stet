@@ -78,7 +78,10 @@ pub type App {
   claim match @notice {
     none => true
     some(:nothing_to_unwind | :nothing_woven) => @dance.now == 0
-    some(:dance_has_begun | :saved(_) | :not_saved) => @dance.now > 0
+    some(:dance_has_begun | :not_saved) => @dance.now > 0
+    // Turning around clears it, so no saved beat has been unwound and then danced anew.
+    some(:saved(_, beats)) => @dance.now > 0
+      and if @is_unwinding { @dance.beats.size <= beats } else { @dance.beats.size >= beats }
     some(:last_pair) => @dance.pairs == 1
     some(:basket_refused) => @dance.pairs % 2 == 1
     some(:basket_replaced) => @dance.pairs % 2 == 1
@@ -94,10 +97,10 @@ pub type Notice =
   | basket_refused
   | basket_replaced
   | card_ended
-  | saved(number: Int)
+  | saved(number: Int, beats: Size)
   | not_saved
 
-pub fn Notice.message(self) -> Text {
+pub fn Notice.message(self, beats_begun: Size) -> Text {
   match self {
     :nothing_to_unwind => "There's nothing to unwind yet."
     :nothing_woven => "Nothing is woven yet."
@@ -106,7 +109,9 @@ pub fn Notice.message(self) -> Text {
     :basket_refused => "The basket needs an even number of pairs."
     :basket_replaced => "No basket with odd pairs: over two instead."
     :card_ended => "The card has ended: call a figure to go on."
-    :saved(number) => "Saved as {card_files.name(number)}."
+    :saved(number, beats) if beats < beats_begun =>
+      "Saved only {beats} of {beats_begun} beats as {card_files.name(number)}."
+    :saved(number, _) => "Saved as {card_files.name(number)}."
     :not_saved => "Couldn't save the dance."
   }
 }
@@ -283,14 +288,19 @@ pub fn App.save(edit self) {
   claim identical(self, App { ..old self, notice: @notice })
   claim (@notice == some(Notice.nothing_woven)) == (@dance.now == 0)
   claim before card_files.save(card) { card == (old self).woven_card() }
-  claim if @notice is some(:saved(number)) { card_files.save returned some(number) }
+  claim if @notice is some(:saved(number, _)) { card_files.save returned some(number) }
+  claim if @notice is some(:saved(_, beats)) { beats == @dance.beats.size }
 
   if not @dance.has_begun() {
     @notice = :nothing_woven
     return
   }
 
-  @notice = if card_files.save(@woven_card()) is some(number) { :saved(number) } else { :not_saved }
+  @notice = if card_files.save(@woven_card()) is some(number) {
+    :saved(number, @dance.beats.size)
+  } else {
+    :not_saved
+  }
 }
 
 spec fn is_next_faster(fast: Pace, slow: Pace) -> Bool {

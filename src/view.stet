@@ -105,7 +105,10 @@ fn figure_call(key: Key) -> Action? {
 }
 
 fn status_line(state: App, pole_room: Size) {
-  if state.notice is some(notice) { return ui.label(notice.message(), style: alert) }
+  if state.notice is some(notice) {
+    return ui.label(notice.message(state.dance.beats.size), style: alert)
+  }
+
   if not state.dance.has_begun() and pole.hides_weave(state.dance, pole_room) {
     return ui.label("Widen the window to see the weave.", style: alert)
   }

@@ -477,7 +477,7 @@ test "saving takes the lowest free numbers, and leaves out what was unwound" {
 test "the dancers carry on past a save, whose message lasts as a refusal does" {
   var player = Player.new()
   _ = player.play(" ", 1)
-  player.expect_after("s", ["Saved as maypole-1.txt."], frames: 20)
+  player.expect_after("s", ["Saved only 1 of 2 beats as maypole-1.txt."], frames: 20)
   expect player.state.dance.now == 63
     and io.read_text("maypole-1.txt").ends_with("figure 1 for 1\n")
 
