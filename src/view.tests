@@ -507,7 +507,8 @@ const may_finished = "Finished · beat 12/12 · Basket, in couples"
 
 fn Player.finished(card: Str) -> Player {
   var player = Player.open(card)
-  _ = player.play(" ", whole_dance)
+  _ = player.play(" ")
+  while not player.state.is_finished() { player.state.advance() }
   player
 }
 
@@ -615,12 +616,14 @@ test "a dance that's too long to fit shows its latest beats, with every crossing
   expect player.checked_crossings(beat_height: 2, first: 41 - 19) == 19 * 6
 }
 
-// Returns what the status line says, at 80 columns.
-fn Player.status(edit self) -> Text {
-  var status = ""
-  for char in @look().text().lines()[0].char_list()[32..] { status.push_char(char) }
-  status.trim_end()
+// Returns what a row of the screen says in the pole's columns, which at 80 start from 32.
+fn Player.words(edit self, row: Size, from: Size = 32) -> Text {
+  var words = ""
+  for char in @look().text().lines()[row].char_list()[from..] { words.push_char(char) }
+  words.trim()
 }
+
+fn Player.status(edit self) -> Text { @words(0) }
 
 test "a save's message counts the beats that the file lacks, and unwinding loses none" {
   var player = Player.open("pairs 4 / figure 1 for 4 / figure 6 for 8")
@@ -670,4 +673,42 @@ test "whatever was done, the status line says how much of the pole the saved fil
 
     io.remove("maypole-1.txt")
   }
+}
+
+const as_usual = "● rose 1 is scarlet · Festival palette"
+
+// Types the keys, lets some frames go by, and returns the line below the marks, at 80 columns.
+fn Player.line_after(edit self, keys: Str, frames: Size = 0) -> Text {
+  screen = @play(keys, frames)
+  @words(screen.rows - 3)
+}
+
+test "the squeezed view counts the beats that it leaves out, and the usual one doesn't" {
+  var player = Player.finished("figure 7 for 12 / figure 1 for 38")
+  expect player.line_after("") == as_usual
+  expect player.line_after("v") == "● rose 1 is scarlet · 12 beats out of sight"
+  expect player.status() == "Finished · beat 50/50 · Over one, under one"
+  expect player.look().runs()[21].last() == Run { text: "12 beats out of sight", style: alert }
+  expect player.line_after("t") == "● rose 1 is scarlet · 31 beats out of sight"
+  player.session.resize((80, 55))
+  expect player.line_after("t") == as_usual
+}
+
+test "a pole that's too narrow for its ribbons has its beats counted too" {
+  var player = Player.finished("pairs 25 / figure 1 for 20")
+  player.expect_after("v", ["Widen the window to see every ribbon.", as_usual])
+  player.expect_after("t", ["Widen the window to see every ribbon.", " · 1 beat out of sight"])
+}
+
+test "a hint has the line to itself if that would be too long" {
+  var player = Player.finished("figure 1 for 30")
+  player.session.resize((60, 20))
+  _ = player.play("v")
+  expect player.words(16, from: 24) == "2 beats out of sight"
+
+  // The pole has 42 columns, which is just enough, and then 41.
+  player.session.resize((70, 20))
+  expect player.words(16, from: 28) == "● rose 1 is scarlet · 2 beats out of sight"
+  player.session.resize((69, 20))
+  expect player.words(16, from: 28) == "2 beats out of sight"
 }
