@@ -5,6 +5,7 @@ import ./cards
 import ./dance { ticks_per_beat }
 import ./dyes { Dye }
 import ./places
+import ./plans
 
 with Fs, Disk, FileInfo, FileControl = FakeDisk.new()
 
@@ -711,4 +712,48 @@ test "a hint has the line to itself if that would be too long" {
   expect player.words(16, from: 28) == "● rose 1 is scarlet · 2 beats out of sight"
   player.session.resize((69, 20))
   expect player.words(16, from: 28) == "2 beats out of sight"
+}
+
+// Returns how many beats the screen says are out of sight, which is 0 if it doesn't say.
+fn Player.beats_said_lost(edit self) -> Int {
+  screen = @look().text()
+  (before, some(_)) = screen.cut_text(" out of sight") else return 0
+  words = before.words().list()
+  words[words.size - 2].to_int() else panic("it has no number")
+}
+
+type Beats = Size where 1 <= it <= 60
+type ScreenRows = Size where 5 <= it <= 30
+
+test "squeezed, the pole shows every beat but those that the hint counts" (
+  figures: plans.Figures,
+  beats: Beats,
+  rows: ScreenRows,
+  is_satin: Bool,
+) {
+  // With 12 pairs, a beat is usually a row tall.
+  card = cards.Card { pairs: 12, figures: List.filled_by(beats, at => figures[at % figures.size]) }
+  var player = Player.finished(card.file_text() else panic("it fits a file"))
+  player.session.resize((80, rows))
+  expect player.beats_said_lost() == 0
+
+  _ = player.play(if is_satin { "v" } else { "vt" })
+  (lost, pole_rows) = (player.beats_said_lost(), rows - 5)
+  beat_height = if is_satin and beats > pole_rows { 1 } else { 2 }
+  expect (beats - lost) * beat_height == min(beats * beat_height, 2 * pole_rows)
+  expect player.checked_crossings(beat_height, first: lost) == (beats - lost) * 12
+}
+
+test "the count follows the window's size at once, down to a pole with no rows" {
+  var player = Player.finished("figure 1 for 21")
+  _ = player.play("v")
+
+  // The key help takes more lines in a narrower window.
+  for (columns, fewest_rows) in [(160, 3), (80, 4), (60, 5), (40, 7)] {
+    for rows in fewest_rows..20 {
+      player.session.resize((columns, rows))
+      lost = player.beats_said_lost()
+      expect lost == max(21 - 2 * player.look().text().lines().count(line => line.contains("▀")), 0)
+    }
+  }
 }
