@@ -1,8 +1,5 @@
 # Notes
 
-## Open question
-- **What should `v` show of a dance that's too long to fit?** It's meant to bring the whole weave into sight. But a beat that's shorter than half a row in satin, or a row in threads, would share its cells with another, and its crossings would be lost or show the wrong ribbon. That breaks rule 1, so beats get no shorter, and the earliest ones scroll away. At 80 by 24, that starts after 38 beats in satin and 19 in threads. A taller window holds more.
-
 ## Rules that must always hold
 1. **Outside is on top.** Where two ribbons cross, the one that shows belongs to the dancer who passed on the outside.
 2. **Nobody collides.** Two dancers who pass are never on the same spot, and nobody jumps, even when the figure changes.
@@ -18,6 +15,8 @@
 12. **The view is only a view.** `v` changes nothing in the dance. Back in the usual view, the pole is exactly as if it had never been pressed.
 13. **The latest beat is in sight,** in either view, if the pole has a row to show it in.
 14. **"Saved as" means all of it.** The screen says so only while that file has every beat on the pole.
+15. **No beat goes missing unsaid.** In the squeezed view, every beat is in sight, or the hint says exactly how many aren't, if the window has room for it.
+16. **A hint is true** for as long as it's shown, and changes nothing in the dance or on the pole.
 
 ## Other rules
 - The pole is cut open at the top of the view from above, and is seen from outside, so the roses' ribbons run down to the right.
@@ -34,12 +33,17 @@
 - Pairs may join or leave whenever nothing is woven, also after unwinding to the bare pole.
 - While nothing is woven and the pole has just two columns for each pair, the status line says "Widen the window to see the weave." in place of "Press space to dance". It follows the number of pairs and the window's size at once. A refusal, or the message that the basket was replaced, comes first. They can still dance.
 - In the usual view, the pole scrolls once the weaving is three quarters of the way down, but never past the latest beat. All of the dance is kept, and can be unwound.
-- In the squeezed view, every beat that has begun gets the same whole number of half-rows: the most that fit in the pole's rows, and no more than usual. It only scrolls if the shortest beats don't fit, and then the latest beat is at the bottom. The fit follows the dance, the window's size and the texture at once.
+- In the squeezed view, every beat that has begun gets the same whole number of half-rows: the most that fit in the pole's rows, and no more than usual. Beats are never shorter than half a row in satin, or a row in threads, since they would then share cells and break rule 1. A dance that's too long to fit shows its latest beats, with the last at the bottom. The fit follows the dance, the window's size and the texture at once.
 - `v` works at any time and counts as an action, as `t` does, so it clears a message from the status line. The view lasts through `n` and `e`, starts as the usual one, and isn't saved on a card.
 - The key help names every key in two lines at 80 columns. It says "v squeeze" in the usual view, and "v stretch" in the squeezed one.
 - Recoloring changes a whole ribbon, including what's woven, and isn't undone by unwinding. A new dance keeps the colors, the pace and the figure or the card. A new palette replaces colors that were chosen by hand or by a card.
 - A pair that's added wears the card's or the palette's colors, or those that it had when it left, even if its ring has been given one color.
 - It starts in threads if the terminal has fewer than 256 colors, or NO_COLOR is set. With 16 colors, the bare pole and the gaps between threads are black.
+
+## Hints
+- A hint takes the place of the palette's name on the line below the marks, in the style of the status line's warnings. If that line would then be too long, the hint has it to itself, and is cut short with an ellipsis if it still doesn't fit.
+- Hints follow the dance, the view, the texture and the window's size at once, and no key dismisses one that still applies.
+- Whenever the squeezed view leaves beats out, the hint counts them: "1 beat out of sight", "1,200 beats out of sight". On a pole with no rows, that's all of them. The usual view gives no count.
 
 ## Dance cards
 - A card's words are in lower case, and its numbers are plain digits. A tab counts as a space, a comment may be indented and in any encoding, and a byte-order mark is ignored. A `#` later in a line doesn't start a comment.

@@ -36,6 +36,19 @@ fn is_crowded(dance: Dance, room: Size) -> Bool { 2 * dance.pairs > room }
 // weave looks like stripes.
 pub fn hides_weave(dance: Dance, room: Size) -> Bool { room / dance.pairs == 2 }
 
+// What the picture of the pole leaves out.
+pub type Hint = | beats_out_of_sight(Int)
+
+// Returns the hint for what `draw` paints in a frame of this size.
+pub fn hint(dance: Dance, room: Size, frame_rows: Size, texture: Texture, scale: Scale) -> Hint? {
+  window = Window.new(dance, room, max(frame_rows - 1, 0), texture, scale)
+  if scale is :squeezed and window.top > 0 {
+    return :beats_out_of_sight(window.top / window.beat_height)
+  }
+
+  none
+}
+
 fn Window.new(dance: Dance, room: Size, rows: Size, texture: Texture, scale: Scale) -> Window {
   usual = Window.usual(dance, room, rows)
   beats = dance.beats.size

@@ -5,7 +5,7 @@ import ./app { Action, App, frame_time }
 import ./figures { Figure }
 import ./green
 import ./ink
-import ./pole { Scale }
+import ./pole { Hint, Scale }
 
 // The side panel's share of the screen, which leaves 48 of 80 columns for the pole.
 const side_percent: u8 = 39
@@ -69,18 +69,7 @@ pub fn show(edit state: App, can_shade: Bool) {
     ui.column(width: :percent(side_percent), () => side_panel(state))
     ui.column(width: :fill, () => {
       ui.with_size(height: :fit, (columns, _) => status_line(state, columns))
-      ui.canvas(
-        (edit frame) => pole.draw(
-          edit frame,
-          state.dance,
-          state.wardrobe,
-          state.picked,
-          state.texture,
-          state.scale,
-          can_shade,
-        )
-      )
-      ribbon_line(state)
+      pole_panel(state, can_shade)
     })
   })
 
@@ -126,16 +115,47 @@ fn status_line(state: App, pole_room: Size) {
   ui.styled_text([Run { text: doing, style: strong }, Run { text: details }], wraps: false)
 }
 
-fn ribbon_line(state: App) {
+fn pole_panel(state: App, can_shade: Bool) {
+  var columns: Size = 0, rows: Size = 0
+  ui.canvas((edit frame) => {
+    (columns, rows) = (frame.columns, frame.rows)
+    pole.draw(
+      edit frame,
+      state.dance,
+      state.wardrobe,
+      state.picked,
+      state.texture,
+      state.scale,
+      can_shade,
+    )
+  })
+
+  ribbon_line(state, pole.hint(state.dance, columns, rows, state.texture, state.scale), columns)
+}
+
+fn ribbon_line(state: App, hint: Hint?, room: Size) {
   picked = state.picked
   dye = state.wardrobe.dye(picked)
-  runs = [
+  ending = match hint {
+    some(shown) => Run { text: hint_text(shown), style: alert }
+    none => Run { text: "{state.wardrobe.palette.title} palette", style: muted }
+  }
+
+  var runs: List<Run> = [
     Run { text: ink.mark(picked.ring), style: ink.mark_style(state.wardrobe, picked, picked) },
     Run { text: " {picked.ring.name} {picked.number + 1} is {dye.name}" },
-    Run { text: " · {state.wardrobe.palette.title} palette", style: muted },
+    Run { text: " · ", style: muted },
+    ending,
   ]
 
+  if hint is not none and runs.sum(run => run.text.char_count()) > room { runs = [ending] }
   ui.styled_text(runs, wraps: false)
+}
+
+fn hint_text(hint: Hint) -> Text {
+  match hint {
+    :beats_out_of_sight(count) => "{count.with_noun("beat")} out of sight"
+  }
 }
 
 fn side_panel(state: App) {

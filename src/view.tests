@@ -749,7 +749,7 @@ test "the count follows the window's size at once, down to a pole with no rows" 
   _ = player.play("v")
 
   // The key help takes more lines in a narrower window.
-  for (columns, fewest_rows) in [(160, 3), (80, 4), (60, 5), (40, 7)] {
+  for (columns, fewest_rows) in [(170, 3), (160, 4), (80, 4), (60, 5), (40, 7)] {
     for rows in fewest_rows..20 {
       player.session.resize((columns, rows))
       lost = player.beats_said_lost()
