@@ -677,6 +677,8 @@ test "whatever was done, the status line says how much of the pole the saved fil
 }
 
 const as_usual = "● rose 1 is scarlet · Festival palette"
+const asks_to_stretch = "● rose 1 is scarlet · stretch to see the weave"
+const asks_to_widen = "● rose 1 is scarlet · widen to see the weave"
 
 // Types the keys, lets some frames go by, and returns the line below the marks, at 80 columns.
 fn Player.line_after(edit self, keys: Str, frames: Size = 0) -> Text {
@@ -691,8 +693,11 @@ test "the squeezed view counts the beats that it leaves out, and the usual one d
   expect player.status() == "Finished · beat 50/50 · Over one, under one"
   expect player.look().runs()[21].last() == Run { text: "12 beats out of sight", style: alert }
   expect player.line_after("t") == "● rose 1 is scarlet · 31 beats out of sight"
+  _ = player.play("t")
+  player.session.resize((80, 30))
+  expect player.line_after("") == asks_to_stretch
   player.session.resize((80, 55))
-  expect player.line_after("t") == as_usual
+  expect player.line_after("") == as_usual
 }
 
 test "a pole that's too narrow for its ribbons has its beats counted too" {
@@ -756,4 +761,31 @@ test "the count follows the window's size at once, down to a pole with no rows" 
       expect lost == max(21 - 2 * player.look().text().lines().count(line => line.contains("▀")), 0)
     }
   }
+}
+
+test "a hint asks to stretch while beats are half a row tall" {
+  var player = Player.finished("roses scarlet / thorns white / figure 7 for 20")
+  expect player.line_after("v") == asks_to_stretch
+  expect player.line_after("t") == "● rose 1 is scarlet · 1 beat out of sight"
+  expect player.line_after("r.", frames: 20) == as_usual
+  expect player.line_after("t") == as_usual
+}
+
+test "a hint asks to widen while anything is woven in two columns for each pair" {
+  var player = Player.open("pairs 17 / figure 7 for 14")
+  expect player.line_after(each("", "v")) == as_usual and player.status() == weave_hidden
+  expect player.line_after(" ", frames: 1) == asks_to_widen
+  expect player.line_after("", frames: 14 * 16) == asks_to_widen and player.state.is_finished()
+  player.session.resize((100, 24))
+  player.expect_after("", [as_usual])
+  player.session.resize((80, 24))
+  expect player.line_after("") == asks_to_widen
+  expect player.line_after("n") == as_usual
+}
+
+test "the count of beats comes before the request to widen" {
+  var player = Player.finished("pairs 17 / figure 1 for 40")
+  expect player.line_after("v") == "● rose 1 is scarlet · 2 beats out of sight"
+  expect player.line_after("r.", frames: 20) == "● rose 1 is scarlet · 1 beat out of sight"
+  expect player.line_after(".", frames: 20) == asks_to_widen
 }
