@@ -789,3 +789,36 @@ test "the count of beats comes before the request to widen" {
   expect player.line_after("r.", frames: 20) == "● rose 1 is scarlet · 1 beat out of sight"
   expect player.line_after(".", frames: 20) == asks_to_widen
 }
+
+test "the screen warns about the weave just when it has lost a ring's ribbons" {
+  // The barber's pole only shows the thorns' ribbons between its crossings.
+  card = "pairs {each(1..=24)} / roses scarlet / thorns white / figure 7 for {each(14, 19, 20, 38)}"
+  var player = Player.finished(card)
+  thorn = places.dancer_at(1)
+  for keys in ["", "v", "t", "v"] {
+    line = player.line_after(keys)
+    if player.beats_said_lost() > 0 { continue }
+
+    // These rows are woven in each view.
+    shows_thorns = pole.cells(player.look())[2..7].any(
+      row => row[32..].any(
+        ((_, style)) => pole.is_shade_of(style.color, thorn, player.state.wardrobe)
+      )
+    )
+    expect if shows_thorns { line == as_usual } else { line.ends_with(" to see the weave") }
+  }
+}
+
+test "no key dismisses a hint that still applies" {
+  (card, hint) = each(
+    ("figure 1 for 40", "2 beats out of sight"),
+    ("figure 1 for 20", "stretch to see the weave"),
+    ("pairs 24 / figure 1 for 20", "widen to see the weave"),
+  )
+  var player = Player.finished(card)
+  player.expect_after("vs", [hint])
+  for (key, action) in listed_keys {
+    if action is :new_dance | :encore | :switch_texture | :switch_scale { continue }
+    player.expect_after(key, [hint])
+  }
+}
