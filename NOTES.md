@@ -44,6 +44,9 @@
 - A hint takes the place of the palette's name on the line below the marks, in the style of the status line's warnings. If that line would then be too long, the hint has it to itself, and is cut short with an ellipsis if it still doesn't fit.
 - Hints follow the dance, the view, the texture and the window's size at once, and no key dismisses one that still applies.
 - Whenever the squeezed view leaves beats out, the hint counts them: "1 beat out of sight", "1,200 beats out of sight". On a pole with no rows, that's all of them. The usual view gives no count.
+- While beats are half a row tall and each pair has at least three columns, it's "stretch to see the weave".
+- While anything is woven and each pair has just two columns, it's "widen to see the weave", in either view.
+- There's one hint at a time, and the count comes first. With fewer than two columns for a pair, the count is the only one.
 
 ## Dance cards
 - A card's words are in lower case, and its numbers are plain digits. A tab counts as a space, a comment may be indented and in any encoding, and a byte-order mark is ignored. A `#` later in a line doesn't start a comment.

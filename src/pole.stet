@@ -37,16 +37,18 @@ fn is_crowded(dance: Dance, room: Size) -> Bool { 2 * dance.pairs > room }
 pub fn hides_weave(dance: Dance, room: Size) -> Bool { room / dance.pairs == 2 }
 
 // What the picture of the pole leaves out.
-pub type Hint = | beats_out_of_sight(Int)
+pub type Hint = beats_out_of_sight(Int) | too_narrow | too_squeezed
 
 // Returns the hint for what `draw` paints in a frame of this size.
 pub fn hint(dance: Dance, room: Size, frame_rows: Size, texture: Texture, scale: Scale) -> Hint? {
+  if not dance.has_begun() { return none }
   window = Window.new(dance, room, max(frame_rows - 1, 0), texture, scale)
   if scale is :squeezed and window.top > 0 {
     return :beats_out_of_sight(window.top / window.beat_height)
   }
 
-  none
+  if hides_weave(dance, room) { return :too_narrow }
+  if window.beat_height == 1 and room / dance.pairs >= 3 { :too_squeezed } else { none }
 }
 
 fn Window.new(dance: Dance, room: Size, rows: Size, texture: Texture, scale: Scale) -> Window {

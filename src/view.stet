@@ -155,6 +155,8 @@ fn ribbon_line(state: App, hint: Hint?, room: Size) {
 fn hint_text(hint: Hint) -> Text {
   match hint {
     :beats_out_of_sight(count) => "{count.with_noun("beat")} out of sight"
+    :too_narrow => "widen to see the weave"
+    :too_squeezed => "stretch to see the weave"
   }
 }
 
