@@ -822,3 +822,14 @@ test "no key dismisses a hint that still applies" {
     player.expect_after(key, [hint])
   }
 }
+
+const too_many_pairs = "Not saved: a card holds 1,000 pairs at most."
+
+test "a dance with too many pairs to save says so, and saves with one fewer" {
+  var player = Player.open("pairs 1000 / figure 1 for 2")
+  player.expect_after("+" + "\x1b[A".repeat(4) + " ", ["Finished · beat 2/2"], frames: 8)
+  _ = player.play("s")
+  expect player.status() == too_many_pairs and io.list_names(".").is_empty()
+  player.expect_after("n- ", ["Finished · beat 2/2"], frames: 8)
+  player.expect_after("s", ["Saved as maypole-1.txt."])
+}
