@@ -833,3 +833,20 @@ test "a dance with too many pairs to save says so, and saves with one fewer" {
   player.expect_after("n- ", ["Finished · beat 2/2"], frames: 8)
   player.expect_after("s", ["Saved as maypole-1.txt."])
 }
+
+test "on each side of a card's limits, and with any disk, a save gives its true reason" {
+  (pairs, beats, can_write) = (each(1000, 1001), each(100_000, 100_001), each(true, false))
+  var player = Player.open("pairs 1000 / figure 7 for 100000")
+  _ = player.play("+".repeat(pairs - 1000) + "\x1b[A".repeat(4) + "7 ")
+  while player.state.dance.beats.size < beats { player.state.advance() }
+  if not can_write { file_details.chmod(".", 0o555) }
+  _ = player.play("s")
+  expect player.status() == match (pairs, beats, can_write) {
+    (1001, _, _) => too_many_pairs
+    (_, 100_001, _) => "Not saved: a card holds 100,000 beats at most."
+    (_, _, false) => "Couldn't save the dance."
+    else => "Saved as maypole-1.txt."
+  }
+
+  expect io.list_names(".").size == if player.status().starts_with("Saved") { 1 } else { 0 }
+}
