@@ -57,7 +57,8 @@
 - The dancers stop at the card's end, where "Finished" replaces "Paused". Unless they're reversed, space and `.` are refused there: "The card has ended: call a figure to go on."
 - A call that isn't refused sets the card aside for good, and doesn't start the dancers. `n` doesn't bring the card back.
 - `+` and `-` keep the card. While the pairs are odd, its baskets are danced, marked and saved as over two. The key that makes them odd says so if the card has a basket. With even pairs they're baskets again.
-- `s` saves the pairs, their colors and the woven beats, and a beat that's under way counts whole. The file is maypole-N.txt in the current folder, with the lowest N from 1 that no file, folder or link has. If it can't be written, or exceeds a file's limits, no file is left: "Couldn't save the dance." If the whole file is in place and the disk only fails to sync its folder, it counts as saved.
+- `s` saves the pairs, their colors and the woven beats, and a beat that's under way counts whole. The file is maypole-N.txt in the current folder, with the lowest N from 1 that no file, folder or link has. If it can't be written, no file is left: "Couldn't save the dance." If the whole file is in place and the disk only fails to sync its folder, it counts as saved.
+- A dance that exceeds a file's limits leaves no file either: "Not saved: a card holds 1,000 pairs at most." or "Not saved: a card holds 100,000 beats at most." If both apply, it gives the pairs. The second stays up if the dancers unwind to within the limit, since the dance still isn't saved.
 - As soon as a beat begins that isn't in the file, "Saved as maypole-1.txt." becomes "Saved only 3 of 4 beats as maypole-1.txt." The second number is the beats that have begun, and follows the dance. Both are plain digits, as in "beat 1200". Unwinding leaves the message as it is.
 - `e` starts anew as `n` does, following a card of the beats that `s` would save. The limits of 1,000 pairs and 100,000 beats are only on files, so an encore may exceed them.
 - With nothing woven, `s` and `e` are refused: "Nothing is woven yet."

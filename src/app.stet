@@ -78,7 +78,8 @@ pub type App {
   claim match @notice {
     none => true
     some(:nothing_to_unwind | :nothing_woven) => @dance.now == 0
-    some(:dance_has_begun | :not_saved) => @dance.now > 0
+    some(:dance_has_begun | :too_many_beats | :not_saved) => @dance.now > 0
+    some(:too_many_pairs) => @dance.now > 0 and @dance.pairs > 1000
     // Turning around clears it, so no saved beat has been unwound and then danced anew.
     some(:saved(_, beats)) => @dance.now > 0
       and if @is_unwinding { @dance.beats.size <= beats } else { @dance.beats.size >= beats }
@@ -98,6 +99,8 @@ pub type Notice =
   | basket_replaced
   | card_ended
   | saved(number: Int, beats: Size)
+  | too_many_pairs
+  | too_many_beats
   | not_saved
 
 pub fn Notice.message(self, beats_begun: Size) -> Text {
@@ -112,6 +115,8 @@ pub fn Notice.message(self, beats_begun: Size) -> Text {
     :saved(number, beats) if beats < beats_begun =>
       "Saved only {beats} of {beats_begun} beats as {card_files.name(number)}."
     :saved(number, _) => "Saved as {card_files.name(number)}."
+    :too_many_pairs => "Not saved: a card holds {cards.most_pairs.with_commas()} pairs at most."
+    :too_many_beats => "Not saved: a card holds {cards.most_beats.with_commas()} beats at most."
     :not_saved => "Couldn't save the dance."
   }
 }
@@ -287,16 +292,20 @@ pub fn App.save(edit self) {
   // The dancers carry on.
   claim identical(self, App { ..old self, notice: @notice })
   claim (@notice == some(Notice.nothing_woven)) == (@dance.now == 0)
+  claim (@notice == some(Notice.too_many_pairs)) == (@dance.now > 0 and @dance.pairs > 1000)
+  claim (@notice == some(Notice.too_many_beats))
+    == (@dance.pairs <= 1000 and @dance.beats.size > 100_000)
   claim before card_files.save(card) { card == (old self).woven_card() }
   claim if @notice is some(:saved(number, _)) { card_files.save returned some(number) }
   claim if @notice is some(:saved(_, beats)) { beats == @dance.beats.size }
 
-  if not @dance.has_begun() {
-    @notice = :nothing_woven
-    return
-  }
-
-  @notice = if card_files.save(@woven_card()) is some(number) {
+  @notice = if not @dance.has_begun() {
+    :nothing_woven
+  } else if @dance.pairs > cards.most_pairs {
+    :too_many_pairs
+  } else if @dance.beats.size > cards.most_beats {
+    :too_many_beats
+  } else if card_files.save(@woven_card()) is some(number) {
     :saved(number, @dance.beats.size)
   } else {
     :not_saved

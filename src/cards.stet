@@ -5,8 +5,8 @@ import ./figures { Figure }
 import ./plans { Figures }
 
 // These limit a card's file, and not a dance.
-const most_pairs = 1000
-const most_beats = 100_000
+pub const most_pairs = 1000
+pub const most_beats = 100_000
 
 // Some Windows editors begin a file with this.
 const byte_order_mark = "\u{feff}"

@@ -497,9 +497,10 @@ test "keys that are typed together are saved in their order" {
 
 test "a dance that can't be saved goes on" {
   var player = Player.open("pairs 1000 / figure 7 for 100000")
-  if each(true, false) { file_details.chmod(".", 0o555) } else { _ = player.play("+") }
+  message = each("Couldn't save the dance.", too_many_pairs)
+  if message != too_many_pairs { file_details.chmod(".", 0o555) } else { _ = player.play("+") }
   player.expect_after(".", ["Paused · beat 1/100000 · Barber's pole"], frames: 20)
-  player.expect_after("s", ["Couldn't save the dance."])
+  player.expect_after("s", [message])
   player.expect_after(".", ["Paused · beat 2/100000 · Barber's pole"], frames: 20)
   expect io.list_names(".").is_empty()
 }
