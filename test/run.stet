@@ -65,6 +65,11 @@ fn dance_the_largest_card(program: exec.Command) {
       (".", "Paused · beat 2/100000 · Roses stand still"),
       ("s", "Saved as maypole-2.txt."),
       ("e ", "Finished · beat 2/2 · Roses stand still"),
+      ("n+.", "Paused · beat 1/2 · Over two, under two"),
+      ("s", "Not saved: a card holds 1,000 pairs at most."),
+      ("n-1.", "Paused · beat 1 · Over one, under one"),
+      ("t\x1b[A\x1b[A\x1b[A\x1b[A s", "Saved only "),
+      ("", " out of sight"),
       ("v", "squeeze"),
     ] {
       terminal.add(keys.bytes)
