@@ -44,6 +44,14 @@ The pole scrolls as the weave grows. `v` shortens the beats to bring all of it i
 
 A beat needs half a row in satin, or a row in threads, to show its crossings. So at 80 by 24 the pole holds 38 beats in satin and 19 in threads. Of a longer dance you see the latest ones, and a taller window shows more. At half a row, only the crossings show and nothing between them, so the barber's pole hides the thorns' ribbons.
 
+A hint below the marks says what's missing, in place of the palette's name. It's the first of these that applies.
+
+| Hint | When |
+|-|-|
+| 12 beats out of sight | The squeezed view leaves out that many of the earliest beats |
+| stretch to see the weave | Beats are half a row tall, and each pair has at least three columns |
+| widen to see the weave | Something is woven, and each pair has just two columns, in either view |
+
 ## Dance cards
 A card is a text file that plans a dance. Give its name to the program, and press space.
 
@@ -64,15 +72,17 @@ The dancers follow the card, also after unwinding or `n`, and stop at its end. C
 
 `s` saves the pairs, their colors and the woven beats as maypole-1.txt in the current folder, or the next number that's free. `e` dances them again without a file. For both, a beat that's under way counts whole.
 
+If the dancers go on past what you saved, "Saved as maypole-1.txt." becomes "Saved only 3 of 4 beats as maypole-1.txt." Press `s` again to save it all. A dance with too many pairs or beats for a file isn't saved, and the status line says which.
+
 ## How many dancers fit
 At 80 by 24, every dancer is in sight in the view from above with up to 24 pairs, which is also as many as the pole can show. At 60 by 20 that holds with up to 16 pairs. Dancers who are less than a cell apart are drawn side by side. In a larger crowd there may be no free cell nearby, and then one drops out of sight for a moment. That starts at about 50 pairs at 80 by 24, and 19 at 60 by 20.
 
-With only two columns for each pair, as with 17 to 24 pairs at 80 by 24, the crossings fill the pole and nothing shows between them. The plain weave then looks like stripes, and the barber's pole hides the thorns' ribbons altogether. So while nothing is woven, the status line asks you to widen the window. You can still dance.
+With only two columns for each pair, as with 17 to 24 pairs at 80 by 24, the crossings fill the pole and nothing shows between them. The plain weave then looks like stripes, and the barber's pole hides the thorns' ribbons altogether. So while nothing is woven, the status line asks you to widen the window. You can still dance, and then the hint below the marks asks instead.
 
 ## What's proved
 These hold for any number of pairs and any sequence of figures, including after unwinding.
 
-The proofs cover the dance, where each dancer is, and which ribbon belongs at each spot on the pole. **They stop short of the screen.** Painting the pole and the view from above, the status line's words, and which key does what are only tested. What's said here about the screen's cells needs a column for each ribbon, which is up to 24 pairs at 80 by 24.
+The proofs cover the dance, where each dancer is, and which ribbon belongs at each spot on the pole. **They stop short of the screen.** Painting the pole and the view from above, the words of the status line and the hints, and which key does what are only tested. What's said here about the screen's cells needs a column for each ribbon, which is up to 24 pairs at 80 by 24.
 
 **Outside is on top** (src/cloth.stet, src/pole.stet)
 - Where two dancers passed, the ribbon of the one who was farther from the pole is on top, all across the crossing.
@@ -114,17 +124,23 @@ The proofs cover the dance, where each dancer is, and which ribbon belongs at ea
 - The program writes files in just one way, which refuses a name that's taken. Choosing the lowest free number, leaving no file after a failure, and truly reporting how the save went are only tested.
 - Saving changes nothing in the dance, and the dancers carry on.
 
+**What a save reports** (src/app.stet, src/replays.stet)
+- While a save's message lasts, it knows how many beats the file has, and the pole has just those beats, or the first of them, or those and more. Choosing "Saved as" or "Saved only" from the two numbers is only tested.
+- A woven dance is refused for its pairs just when it has more than 1,000, and otherwise for its beats just when it has more than 100,000.
+
 **What's in sight** (src/pole.stet, src/app.stet)
 - In either view, all of the latest beat is in sight, if the pole has a row to show it in.
 - Squeezed, every beat is in sight, up to two beats for each of the pole's rows in satin, or one in threads. Of a longer dance, only that many of the latest are.
+- Squeezed, the hint's count is exactly the beats that aren't in sight, and with no count there are none.
+- For a pole of any size, each hint is chosen just when the table above says. That it's chosen for the pole that's on the screen, and how it fits on its line, are only tested.
 - Squeezed beats are as tall as will fit, in steps of half a row, and never taller than usual. The pole keeps its width.
 - Only `v` switches the view, and all else that it does is clear the status line's message. That the pole is afterward exactly as if you had never switched is only tested.
 
 **The controls** (src/app.stet, src/dyes.stet, src/pole.stet)
 - Each control does its job and changes nothing else. ← and → are only proved to pick another ribbon. That it's the next one along is only tested.
-- A control is refused only for the reason that it gives. That reason stays true for as long as it's given, and so does the message that over two has replaced the basket.
+- A control is refused only for the reason that it gives. That reason stays true for as long as it's given, and so does the message that over two has replaced the basket. The exception is a save with too many beats, whose message stays up if the dancers unwind to within the limit.
 - Each frame moves the dancers by exactly their pace. They stop by themselves only at the bare pole, or at the end of a card or a single beat.
-- The check behind "Widen the window to see the weave." finds just the poles that have two columns for each pair. It doesn't cover a weave that's hidden by squeezing.
+- The check behind "Widen the window to see the weave." finds just the poles that have two columns for each pair.
 
 ## What's only tested
 - Which ribbon shows at the cloth's other points, such as along a ribbon's edges and where two touch before their dancers have met, against a slow model that just watches the dancers.

@@ -1,4 +1,5 @@
 # Reviews
+The owner has decided all eleven points below. Points 1, 2, 3, 5 and 6 are mended, and the other six stay as they are.
 
 ## 2027-01-06, after `v` was added
 **No bug found.**
