@@ -48,6 +48,7 @@ pub fn saved_beats_stay_true(saved: App, events: [Event]) -> Bool {
 
   var app = saved
   for event in events {
+    // Every action clears the notice, so the dancers have only gone one way since the save.
     invariant app.notice == saved.notice and app.is_unwinding == saved.is_unwinding
     invariant if app.is_unwinding {
       saved.dance.continues(app.dance)
