@@ -2,37 +2,16 @@ import file_details
 import io
 import system { FakeDisk }
 import ./cards
-import ./dance { ticks_per_beat }
 import ./dyes { Dye }
 import ./places
 import ./plans
+import ./screen/messages {
+  as_usual, asks_to_stretch, asks_to_widen, basket_refused, basket_replaced, card_ended,
+  may_finished, too_many_pairs, weave_hidden,
+}
+import ./screen/player { Player, listed_keys, picture, whole_dance }
 
 with Fs, Disk, FileInfo, FileControl = FakeDisk.new()
-
-// A Session runs the view with no terminal.
-
-type Player { state: App, session: ui.Session }
-
-fn Player.new(size: (Int, Int) = (80, 24)) -> Player {
-  Player { state: App.new(), session: ui.Session.new(size) }
-}
-
-fn Player.look(edit self) -> Frame {
-  @session.render((edit provider) => with ui.View = edit provider {
-    show(edit @state, can_shade: true)
-  })
-}
-
-// Types the keys, lets some frames go by, and returns the screen. A beat is 16 frames at first.
-fn Player.play(edit self, keys: Str, frames: Size = 0) -> Frame {
-  @session.send_keys(keys)
-  for _ in 0..frames {
-    _ = @look()
-    @session.advance(frame_time)
-  }
-
-  @look()
-}
 
 test "the first screen says how to begin, and lists the figures" {
   var player = Player.new()
@@ -79,15 +58,6 @@ test "with odd pairs, calling the basket doesn't spoil anyone's overs and unders
   for dancer in places.dancers(dance) {
     expect places.watched_passes(dance, dancer) == places.expected_passes(:over_two, dancer.ring)
   }
-}
-
-const basket_refused = "The basket needs an even number of pairs."
-const basket_replaced = "No basket with odd pairs: over two instead."
-
-// Types the keys, lets some frames go by, and checks that the screen has each of these texts.
-fn Player.expect_after(edit self, keys: Str, texts: [Str], frames: Size = 0) {
-  screen = @play(keys, frames).text()
-  for text in texts { expect screen.contains(text) }
 }
 
 test "the basket is refused with odd pairs, and the figure before it stays called" {
@@ -145,8 +115,6 @@ test "a pair that joins just before the first step turns the basket into over tw
   player.expect_after("", ["7 pairs", "Weaving · beat 1 · Over two, under two"], frames: 1)
 }
 
-const weave_hidden = "Widen the window to see the weave."
-
 test "until the dance begins, the status line asks for room to see the weave" {
   var player = Player.new()
   player.expect_after("+".repeat(10), ["16 pairs", "Press space to dance"])
@@ -187,34 +155,6 @@ test "at any width, it asks for room just when two columns are painted for each 
   }
 }
 
-// The keys as README.md lists them. What each action does is claimed in app.stet.
-const listed_keys: List<(Text, Action)> = [
-  (" ", :start_or_pause),
-  ("r", :turn_around),
-  (".", :one_beat),
-  ("\x1b[A", :faster),
-  ("\x1b[B", :slower),
-  ("+", :add_pair),
-  ("-", :remove_pair),
-  ("n", :new_dance),
-  ("e", :encore),
-  ("1", :call(:over_one)),
-  ("2", :call(:over_two)),
-  ("3", :call(:roses_stand)),
-  ("4", :call(:thorns_stand)),
-  ("5", :call(:over_three)),
-  ("6", :call(:basket)),
-  ("7", :call(:barbers_pole)),
-  ("\x1b[D", :pick(:previous)),
-  ("\x1b[C", :pick(:next)),
-  ("c", :recolor(:next)),
-  ("C", :recolor(:previous)),
-  ("a", :recolor_ring),
-  ("p", :next_palette),
-  ("t", :switch_texture),
-  ("v", :switch_scale),
-]
-
 test "each key does what it's listed for, before a dance and during one" {
   (key, action) = each(listed_keys)
   var player = Player.new()
@@ -243,11 +183,6 @@ test "dancing backward shows each earlier picture again, through changes of figu
 
   _ = player.play("r")
   for expected in reverse earlier { expect picture(player.play("", 5)) == expected }
-}
-
-// Returns the colors and characters of both pictures, leaving out the words around them.
-fn picture(screen: Frame) -> List<List<Run>> {
-  screen.runs().map(runs => runs.filter(run => run.style.color is :rgb(_, _, _)))
 }
 
 // Counts the dancers in the view from above, whose marks are the colored ones left of the pole.
@@ -323,25 +258,6 @@ test "recoloring changes the woven part of a ribbon too, and can be taken back" 
   before = picture(player.play(" "))
   expect picture(player.play("c"))[2] != before[2]
   expect picture(player.play("C")) == before
-}
-
-const card_ended = "The card has ended: call a figure to go on."
-
-// Enough frames for a dozen beats, at the first pace.
-const whole_dance = 13 * 16
-
-fn Player.open(card: Str) -> Player {
-  Player { ..Player.new(), state: App.following(cards.card_of(card)) }
-}
-
-fn Player.single_beats(edit self, count: Size) {
-  for _ in 0..count { _ = @play(".", 20) }
-}
-
-// Checks the colors of the marks below the pole, from left to right.
-fn Player.expect_marks(edit self, dyes: [Dye]) {
-  marks = pole.cells(@look())[20][32..].filter(((char, _)) => char is '●' | '◆')
-  expect marks.map(((_, style)) => style.color) == dyes.map(dye => ink.lit(dye.rgb(), 100))
 }
 
 test "a card is danced to its end, and no further" {
@@ -505,44 +421,6 @@ test "a dance that can't be saved goes on" {
   expect io.list_names(".").is_empty()
 }
 
-const may_finished = "Finished · beat 12/12 · Basket, in couples"
-
-fn Player.finished(card: Str) -> Player {
-  var player = Player.open(card)
-  _ = player.play(" ")
-  while not player.state.is_finished() { player.state.advance() }
-  player
-}
-
-// Checks that the pole, which has to fill its 48 columns, shows the beats from `first` on at this
-// many half-rows each. Returns how many crossings that is.
-fn Player.checked_crossings(edit self, beat_height: Size, first: Size = 0) -> Int {
-  screen = @look()
-  rows = pole.cells(screen)[1..screen.rows - 4]
-  dance = @state.dance
-  var crossings = 0
-  for beat in first..dance.beats.size {
-    tick = beat * ticks_per_beat + places.half_beat
-    half_row = (beat - first) * beat_height + beat_height / 2
-    for outer in pole.passing_outside(dance, tick) {
-      column = 32 + places.bearing(dance, outer, tick) * 48 / places.circumference(dance)
-      (char, style) = rows[half_row / 2][column]
-      color = if char == '▀' and half_row % 2 == 1 { style.background } else { style.color }
-      expect pole.is_shade_of(color, outer, @state.wardrobe)
-      crossings += 1
-    }
-  }
-
-  crossings
-}
-
-// Returns how many of the pole's rows have only loose ribbons, which threads draw straight down.
-fn Player.loose_rows(edit self) -> Int {
-  rows = @play("t").text().lines().map(line => copy line.char_list())
-  _ = @play("t")
-  rows.count(row => row.size > 32 and row[32..].has('│') and row[32..].all(c => c is '│' | ' '))
-}
-
 test "v changes nothing but the key help while the weave is short" {
   var player = Player.new(), usual = Player.new()
   player.expect_after("v", ["Press space to dance"])
@@ -618,15 +496,6 @@ test "a dance that's too long to fit shows its latest beats, with every crossing
   expect player.checked_crossings(beat_height: 2, first: 41 - 19) == 19 * 6
 }
 
-// Returns what a row of the screen says in the pole's columns, which at 80 start from 32.
-fn Player.words(edit self, row: Size, from: Size = 32) -> Text {
-  var words = ""
-  for char in @look().text().lines()[row].char_list()[from..] { words.push_char(char) }
-  words.trim()
-}
-
-fn Player.status(edit self) -> Text { @words(0) }
-
 test "a save's message counts the beats that the file lacks, and unwinding loses none" {
   var player = Player.open("pairs 4 / figure 1 for 4 / figure 6 for 8")
   _ = player.play(" ", 40)
@@ -677,16 +546,6 @@ test "whatever was done, the status line says how much of the pole the saved fil
   }
 }
 
-const as_usual = "● rose 1 is scarlet · Festival palette"
-const asks_to_stretch = "● rose 1 is scarlet · stretch to see the weave"
-const asks_to_widen = "● rose 1 is scarlet · widen to see the weave"
-
-// Types the keys, lets some frames go by, and returns the line below the marks, at 80 columns.
-fn Player.line_after(edit self, keys: Str, frames: Size = 0) -> Text {
-  screen = @play(keys, frames)
-  @words(screen.rows - 3)
-}
-
 test "the squeezed view counts the beats that it leaves out, and the usual one doesn't" {
   var player = Player.finished("figure 7 for 12 / figure 1 for 38")
   expect player.line_after("") == as_usual
@@ -718,14 +577,6 @@ test "a hint has the line to itself if that would be too long" {
   expect player.words(16, from: 28) == "● rose 1 is scarlet · 2 beats out of sight"
   player.session.resize((69, 20))
   expect player.words(16, from: 28) == "2 beats out of sight"
-}
-
-// Returns how many beats the screen says are out of sight, which is 0 if it doesn't say.
-fn Player.beats_said_lost(edit self) -> Int {
-  screen = @look().text()
-  (before, some(_)) = screen.cut_text(" out of sight") else return 0
-  words = before.words().list()
-  words[words.size - 2].to_int() else panic("it has no number")
 }
 
 type Beats = Size where 1 <= it <= 60
@@ -823,8 +674,6 @@ test "no key dismisses a hint that still applies" {
     player.expect_after(key, [hint])
   }
 }
-
-const too_many_pairs = "Not saved: a card holds 1,000 pairs at most."
 
 test "a dance with too many pairs to save says so, and saves with one fewer" {
   var player = Player.open("pairs 1000 / figure 1 for 2")
