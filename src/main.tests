@@ -5,6 +5,7 @@ import unix { FakeTerminal }
 import extra/tui { Frame, Pane, Style }
 import ./dyes { Dye }
 import ./pole
+import ./screen/player { marks_row, pole_left, right_arrow }
 
 with Env = FakeEnv.new(),
   Fs, Disk, FileInfo, FileControl = FakeDisk.new(),
@@ -63,7 +64,7 @@ fn pole_on(term: Str, keys: Str) -> List<(Char, Style)> {
   Stdin.after(1s, keys)
   Stdin.after(3s, "q")
   expect main() == 0
-  pole.cells(last_screen())[1..20].flat_map(line => copy line[32..])
+  pole.cells(last_screen())[1..marks_row].flat_map(line => copy line[pole_left..])
 }
 
 // Returns what the terminal showed just before the program left it.
@@ -101,7 +102,7 @@ test "fewer colors hide no part of any ribbon, in any dye and either texture" {
 
   // This gives each ring one dye, and dances a beat.
   dye_ring = "c".repeat(steps) + "a"
-  keys = "{dye_ring}\x1b[C{dye_ring}."
+  keys = "{dye_ring}{right_arrow}{dye_ring}."
   seen = ribbons_in_sight(pole_on(term, if switch { keys + "t" } else { keys }))
 
   Env.vars["COLORTERM"] = "truecolor"

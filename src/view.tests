@@ -9,7 +9,10 @@ import ./screen/messages {
   as_usual, asks_to_stretch, asks_to_widen, basket_refused, basket_replaced, card_ended,
   may_finished, too_many_pairs, weave_hidden,
 }
-import ./screen/player { Player, listed_keys, picture, whole_dance }
+import ./screen/player {
+  Player, fastest_pace, help_row, left_arrow, listed_keys, one_beat, over_a_beat, picture,
+  pole_left, ribbon_line_row, right_arrow, slowest_pace, up_arrow, whole_dance,
+}
 
 with Fs, Disk, FileInfo, FileControl = FakeDisk.new()
 
@@ -22,12 +25,12 @@ test "the first screen says how to begin, and lists the figures" {
 
 test "the status follows the dance forward and back through a change of figure" {
   var player = Player.new()
-  expect player.play(" ", 32).text().contains("Weaving · beat 2 · Over one, under one")
-  expect player.play("3", 32).text().contains("Weaving · beat 4 · Roses stand still")
-  expect player.play("r", 16).text().contains("Unwinding · beat 3 · Roses stand still")
-  expect player.play("", 32).text().contains("Unwinding · beat 1 · Over one, under one")
-  expect player.play(" ", 32).text().contains("Reversed · beat 1")
-  expect player.play(" ", 32).text().contains("Press space to dance")
+  expect player.play(" ", 2 * one_beat).text().contains("Weaving · beat 2 · Over one, under one")
+  expect player.play("3", 2 * one_beat).text().contains("Weaving · beat 4 · Roses stand still")
+  expect player.play("r", one_beat).text().contains("Unwinding · beat 3 · Roses stand still")
+  expect player.play("", 2 * one_beat).text().contains("Unwinding · beat 1 · Over one, under one")
+  expect player.play(" ", 2 * one_beat).text().contains("Reversed · beat 1")
+  expect player.play(" ", 2 * one_beat).text().contains("Press space to dance")
 }
 
 test "a refusal is explained until the next action" {
@@ -48,12 +51,12 @@ test "a refusal goes once the dance has been unwound" {
 test "a refusal goes once the dance has begun" {
   var player = Player.new()
   expect player.play(" r").text().contains("nothing to unwind")
-  expect player.play("", 32).text().contains("Weaving · beat 2")
+  expect player.play("", 2 * one_beat).text().contains("Weaving · beat 2")
 }
 
 test "with odd pairs, calling the basket doesn't spoil anyone's overs and unders" {
   var player = Player.new()
-  _ = player.play(each("2---6 ", "2+6 ", "6--- ", "6 +"), 8 * 16)
+  _ = player.play(each("2---6 ", "2+6 ", "6--- ", "6 +"), 8 * one_beat)
   dance = player.state.dance
   for dancer in places.dancers(dance) {
     expect places.watched_passes(dance, dancer) == places.expected_passes(:over_two, dancer.ring)
@@ -63,7 +66,7 @@ test "with odd pairs, calling the basket doesn't spoil anyone's overs and unders
 test "the basket is refused with odd pairs, and the figure before it stays called" {
   var player = Player.new()
   player.expect_after("+56", ["7 pairs", basket_refused, "▸5"])
-  player.expect_after(".", ["Paused · beat 1 · Over three, under one"], frames: 20)
+  player.expect_after(".", ["Paused · beat 1 · Over three, under one"], frames: over_a_beat)
 }
 
 test "the basket is refused with one pair, and can be called with two" {
@@ -75,7 +78,7 @@ test "the basket is refused with one pair, and can be called with two" {
 test "the basket gives way to over two when the pairs become odd, and doesn't come back" {
   var player = Player.new()
   player.expect_after("6-", ["5 pairs", "▸2", basket_replaced])
-  player.expect_after("", [basket_replaced], frames: 20)
+  player.expect_after("", [basket_replaced], frames: over_a_beat)
   player.expect_after("-", ["4 pairs", "▸2", "Press space to dance"])
 }
 
@@ -85,7 +88,7 @@ test "a basket that's refused during a dance leaves the weaving as it would have
   _ = undisturbed.play("+2")
   for beat in 0..8 {
     if beat == 3 { player.expect_after("6", [basket_refused, "▸2"]) }
-    expect picture(player.play(".", 20)) == picture(undisturbed.play(".", 20))
+    expect picture(player.play(".", over_a_beat)) == picture(undisturbed.play(".", over_a_beat))
   }
 
   expect player.state == undisturbed.state and player.state.dance.beats.size == 8
@@ -94,7 +97,7 @@ test "a basket that's refused during a dance leaves the weaving as it would have
 test "the dancers carry on past a refused basket, and its message goes at the bare pole" {
   var player = Player.new()
   _ = player.play("+ ", 8)
-  player.expect_after("6", [basket_refused], frames: 16)
+  player.expect_after("6", [basket_refused], frames: one_beat)
   expect player.state.dance.now == 72
 
   player.expect_after("r6", [basket_refused], frames: 23)
@@ -103,9 +106,9 @@ test "the dancers carry on past a refused basket, and its message goes at the ba
 
 test "a pair that's refused leaves the basket called, until the dance is unwound" {
   var player = Player.new()
-  _ = player.play("6.", 20)
+  _ = player.play("6.", over_a_beat)
   player.expect_after(each("+", "-"), ["Pairs change before a dance", "6 pairs", "▸6"])
-  player.expect_after("r ", ["Press space to dance", "▸6"], frames: 20)
+  player.expect_after("r ", ["Press space to dance", "▸6"], frames: over_a_beat)
   player.expect_after("+", ["7 pairs", "▸2", basket_replaced])
 }
 
@@ -123,8 +126,8 @@ test "until the dance begins, the status line asks for room to see the weave" {
   player.expect_after("", ["Press space to dance"])
   player.session.resize((80, 24))
   player.expect_after("", [weave_hidden])
-  player.expect_after(".", ["Paused · beat 1 · Over one, under one"], frames: 20)
-  player.expect_after(each("n", "r."), [weave_hidden], frames: 20)
+  player.expect_after(".", ["Paused · beat 1 · Over one, under one"], frames: over_a_beat)
+  player.expect_after(each("n", "r."), [weave_hidden], frames: over_a_beat)
 }
 
 test "with fewer than two columns for a pair, only the pole asks for room" {
@@ -211,7 +214,7 @@ test "no dancer drops out of sight as they pass" {
     ((60, 20), 16, "4"),
   )
   var player = Player.new(size)
-  _ = player.play("-----" + "+".repeat(pairs - 1) + "\x1b[B\x1b[B{figure_key} ")
+  _ = player.play("-----" + "+".repeat(pairs - 1) + slowest_pace + "{figure_key} ")
   for _ in 0..96 { expect dancers_in_sight(player.play("", 1)) == 2 * pairs }
   expect player.state.dance.now == 96
 }
@@ -232,7 +235,7 @@ test "on a very short screen, the status line keeps its row" {
 test "the screen shows the pairs and the pace as they change" {
   var player = Player.new()
   expect player.look().text().contains("6 pairs") and player.look().text().contains("walking")
-  screen = player.play("++-\x1b[A").text()
+  screen = player.play("++-{up_arrow}").text()
   expect screen.contains("7 pairs") and screen.contains("lively")
 }
 
@@ -247,14 +250,14 @@ test "the arrows pick a ribbon, and c and C recolor it" {
   var player = Player.new()
   expect player.look().text().contains("rose 1 is scarlet · Festival palette")
   expect player.play("c").text().contains("rose 1 is coral")
-  expect player.play("\x1b[CC").text().contains("thorn 1 is sky")
-  expect player.play("\x1b[D\x1b[D").text().contains("thorn 6 is sky")
+  expect player.play("{right_arrow}C").text().contains("thorn 1 is sky")
+  expect player.play("{left_arrow}{left_arrow}").text().contains("thorn 6 is sky")
   expect player.play("-p").text().contains("thorn 5 is white · Candy cane palette")
 }
 
 test "recoloring changes the woven part of a ribbon too, and can be taken back" {
   var player = Player.new()
-  _ = player.play(" ", 64)
+  _ = player.play(" ", 4 * one_beat)
   before = picture(player.play(" "))
   expect picture(player.play("c"))[2] != before[2]
   expect picture(player.play("C")) == before
@@ -265,7 +268,7 @@ test "a card is danced to its end, and no further" {
   player.expect_after("", ["4 pairs", "Press space to dance", "▸1"])
   player.expect_marks([:scarlet, :white, :gold, :white, :scarlet, :white, :gold, :white])
   player.expect_after(
-    "\x1b[A".repeat(4) + " ",
+    fastest_pace + " ",
     ["Finished · beat 12/12 · Basket, in couples", "▸6"],
     frames: 60,
   )
@@ -281,7 +284,7 @@ test "after unwinding or starting anew, a card weaves the same pole again" {
   finished = picture(player.play(" ", whole_dance))
   player.expect_after("r", ["Reversed · beat 12/12 · Basket, in couples"])
   player.single_beats(9)
-  player.expect_after("r.", ["Paused · beat 4/12 · Over one, under one", "▸6"], frames: 20)
+  player.expect_after("r.", ["Paused · beat 4/12 · Over one, under one", "▸6"], frames: over_a_beat)
   expect picture(player.play(each(" ", "n "), whole_dance)) == finished
 }
 
@@ -295,7 +298,7 @@ test "a call sets the card aside for good, and the dance goes on as if it had be
   var player = Player.open("figure 3 for 2"), by_hand = Player.new()
   _ = player.play(" ", 40)
   player.expect_after("5", ["Paused · beat 2 · Roses stand still", "▸5"])
-  _ = by_hand.play("3 ", 32)
+  _ = by_hand.play("3 ", 2 * one_beat)
   _ = by_hand.play(" 5")
   expect player.state == by_hand.state
   player.expect_after("n ", ["Weaving · beat 3 · Over three, under one"], frames: 40)
@@ -329,12 +332,12 @@ test "an encore dances what was woven, with its last beat finished" {
   expect player.state.dance.now == 0
 
   player.expect_after(" ", ["Finished · beat 3/3 · Roses stand still"], frames: whole_dance)
-  player.expect_after("5.", ["Paused · beat 4 · Over three, under one"], frames: 20)
+  player.expect_after("5.", ["Paused · beat 4 · Over three, under one"], frames: over_a_beat)
 }
 
 test "an encore forgets a basket that was called but not danced" {
   var player = Player.new()
-  _ = player.play(".", 20)
+  _ = player.play(".", over_a_beat)
   player.expect_after("6e+", ["7 pairs", "Press space to dance", "▸1"])
 }
 
@@ -342,7 +345,7 @@ test "the key help takes two lines at 80 columns" {
   (keys, word) = each(("", "squeeze"), ("v", "stretch"), ("vv", "squeeze"))
   var player = Player.new()
   screen = player.play(keys).text().replace("\u{a0}", " ")
-  expect screen.lines()[22..].map(line => line.trim_end()) == [
+  expect screen.lines()[help_row..].map(line => line.trim_end()) == [
     "space dance/pause  r reverse  . beat  ↑↓ pace  +- pairs  n new  e encore  q quit",
     "1-7 figure  ←→ pick  c/C color  a ring  p palette  t texture  v {word}  s save",
   ]
@@ -394,18 +397,18 @@ test "saving takes the lowest free numbers, and leaves out what was unwound" {
 test "the dancers carry on past a save, whose message lasts as a refusal does" {
   var player = Player.new()
   _ = player.play(" ", 1)
-  player.expect_after("s", ["Saved only 1 of 2 beats as maypole-1.txt."], frames: 20)
-  expect player.state.dance.now == 63
+  player.expect_after("s", ["Saved only 1 of 2 beats as maypole-1.txt."], frames: over_a_beat)
+  expect player.state.dance.now == 3 * (1 + over_a_beat)
     and io.read_text("maypole-1.txt").ends_with("figure 1 for 1\n")
 
   player.expect_after("r", ["Unwinding · beat 2"])
-  player.expect_after("s", ["Saved as maypole-2.txt."], frames: 20)
+  player.expect_after("s", ["Saved as maypole-2.txt."], frames: over_a_beat)
   player.expect_after("", ["Press space to dance"], frames: 1)
 }
 
 test "keys that are typed together are saved in their order" {
   var player = Player.open("pairs 1 / figure 1 for 1")
-  _ = player.play(".", 20)
+  _ = player.play(".", over_a_beat)
   player.expect_after("scsns", ["Nothing is woven yet."])
   roses = io.list_names(".").map(name => copy io.read_text("./{name}").lines()[1])
   expect roses == ["roses scarlet", "roses coral"]
@@ -415,9 +418,9 @@ test "a dance that can't be saved goes on" {
   var player = Player.open("pairs 1000 / figure 7 for 100000")
   message = each("Couldn't save the dance.", too_many_pairs)
   if message != too_many_pairs { file_details.chmod(".", 0o555) } else { _ = player.play("+") }
-  player.expect_after(".", ["Paused · beat 1/100000 · Barber's pole"], frames: 20)
+  player.expect_after(".", ["Paused · beat 1/100000 · Barber's pole"], frames: over_a_beat)
   player.expect_after("s", [message])
-  player.expect_after(".", ["Paused · beat 2/100000 · Barber's pole"], frames: 20)
+  player.expect_after(".", ["Paused · beat 2/100000 · Barber's pole"], frames: over_a_beat)
   expect io.list_names(".").is_empty()
 }
 
@@ -425,12 +428,12 @@ test "v changes nothing but the key help while the weave is short" {
   var player = Player.new(), usual = Player.new()
   player.expect_after("v", ["Press space to dance"])
   for _ in 0..5 {
-    expect player.look().runs()[..22] == usual.look().runs()[..22]
+    expect player.look().runs()[..help_row] == usual.look().runs()[..help_row]
     player.single_beats(1)
     usual.single_beats(1)
   }
 
-  expect player.look().runs()[..22] == usual.look().runs()[..22]
+  expect player.look().runs()[..help_row] == usual.look().runs()[..help_row]
 }
 
 test "v brings a whole card into sight, and v again gives back the screen" {
@@ -459,7 +462,7 @@ test "the fit follows the dancing, and unwinding shows each earlier picture agai
   }
 
   _ = player.play("r")
-  for expected in reverse earlier { expect picture(player.play(".", 20)) == expected }
+  for expected in reverse earlier { expect picture(player.play(".", over_a_beat)) == expected }
 }
 
 test "the fit follows the window's size" {
@@ -490,7 +493,7 @@ test "the dancers carry on past v" {
 
 test "a dance that's too long to fit shows its latest beats, with every crossing right" {
   var player = Player.open("figure 1 for 20 / figure 3 for 10 / figure 6 for 11")
-  player.expect_after("v" + "\x1b[A".repeat(4) + " ", ["Finished · beat 41/41"], frames: 41 * 4)
+  player.expect_after("v" + fastest_pace + " ", ["Finished · beat 41/41"], frames: 41 * 4)
   expect player.checked_crossings(beat_height: 1, first: 41 - 38) == 38 * 6
   _ = player.play("t")
   expect player.checked_crossings(beat_height: 2, first: 41 - 19) == 19 * 6
@@ -506,7 +509,7 @@ test "a save's message counts the beats that the file lacks, and unwinding loses
   player.expect_after("s", ["Saved as maypole-2.txt."])
   expect cards.parse(io.read("maypole-2.txt")).figures.size == 12
 
-  _ = player.play("r ", 20)
+  _ = player.play("r ", over_a_beat)
   _ = player.play("s")
   while player.state.dance.has_begun() {
     expect player.status() == "Saved as maypole-3.txt."
@@ -521,7 +524,7 @@ test "whatever was done, the status line says how much of the pole the saved fil
 ) {
   var player = each(Player.new(), Player.open(cards.may))
   player.session.resize((80, 6))
-  _ = player.play("\x1b[A".repeat(4) + " ", 13)
+  _ = player.play(fastest_pace + " ", 13)
   for (action, frames) in steps {
     player.state.act(action)
     if not player.state.dance.has_begun() { continue }
@@ -551,7 +554,8 @@ test "the squeezed view counts the beats that it leaves out, and the usual one d
   expect player.line_after("") == as_usual
   expect player.line_after("v") == "● rose 1 is scarlet · 12 beats out of sight"
   expect player.status() == "Finished · beat 50/50 · Over one, under one"
-  expect player.look().runs()[21].last() == Run { text: "12 beats out of sight", style: alert }
+  expect player.look().runs()[ribbon_line_row].last()
+    == Run { text: "12 beats out of sight", style: alert }
   expect player.line_after("t") == "● rose 1 is scarlet · 31 beats out of sight"
   _ = player.play("t")
   player.session.resize((80, 30))
@@ -570,6 +574,8 @@ test "a hint has the line to itself if that would be too long" {
   var player = Player.finished("figure 1 for 30")
   player.session.resize((60, 20))
   _ = player.play("v")
+
+  // At these sizes the key help takes three rows, which puts the line in row 16.
   expect player.words(16, from: 24) == "2 beats out of sight"
 
   // The pole has 42 columns, which is just enough, and then 41.
@@ -619,7 +625,7 @@ test "a hint asks to stretch while beats are half a row tall" {
   var player = Player.finished("roses scarlet / thorns white / figure 7 for 20")
   expect player.line_after("v") == asks_to_stretch
   expect player.line_after("t") == "● rose 1 is scarlet · 1 beat out of sight"
-  expect player.line_after("r.", frames: 20) == as_usual
+  expect player.line_after("r.", frames: over_a_beat) == as_usual
   expect player.line_after("t") == as_usual
 }
 
@@ -627,7 +633,8 @@ test "a hint asks to widen while anything is woven in two columns for each pair"
   var player = Player.open("pairs 17 / figure 7 for 14")
   expect player.line_after(each("", "v")) == as_usual and player.status() == weave_hidden
   expect player.line_after(" ", frames: 1) == asks_to_widen
-  expect player.line_after("", frames: 14 * 16) == asks_to_widen and player.state.is_finished()
+  expect player.line_after("", frames: 14 * one_beat) == asks_to_widen
+    and player.state.is_finished()
   player.session.resize((100, 24))
   player.expect_after("", [as_usual])
   player.session.resize((80, 24))
@@ -638,8 +645,8 @@ test "a hint asks to widen while anything is woven in two columns for each pair"
 test "the count of beats comes before the request to widen" {
   var player = Player.finished("pairs 17 / figure 1 for 40")
   expect player.line_after("v") == "● rose 1 is scarlet · 2 beats out of sight"
-  expect player.line_after("r.", frames: 20) == "● rose 1 is scarlet · 1 beat out of sight"
-  expect player.line_after(".", frames: 20) == asks_to_widen
+  expect player.line_after("r.", frames: over_a_beat) == "● rose 1 is scarlet · 1 beat out of sight"
+  expect player.line_after(".", frames: over_a_beat) == asks_to_widen
 }
 
 test "the screen warns about the weave just when it has lost a ring's ribbons" {
@@ -677,7 +684,7 @@ test "no key dismisses a hint that still applies" {
 
 test "a dance with too many pairs to save says so, and saves with one fewer" {
   var player = Player.open("pairs 1000 / figure 1 for 2")
-  player.expect_after("+" + "\x1b[A".repeat(4) + " ", ["Finished · beat 2/2"], frames: 8)
+  player.expect_after("+" + fastest_pace + " ", ["Finished · beat 2/2"], frames: 8)
   _ = player.play("s")
   expect player.status() == too_many_pairs and io.list_names(".").is_empty()
   player.expect_after("n- ", ["Finished · beat 2/2"], frames: 8)
@@ -687,7 +694,7 @@ test "a dance with too many pairs to save says so, and saves with one fewer" {
 test "on each side of a card's limits, and with any disk, a save gives its true reason" {
   (pairs, beats, can_write) = (each(1000, 1001), each(100_000, 100_001), each(true, false))
   var player = Player.open("pairs 1000 / figure 7 for 100000")
-  _ = player.play("+".repeat(pairs - 1000) + "\x1b[A".repeat(4) + "7 ")
+  _ = player.play("+".repeat(pairs - 1000) + fastest_pace + "7 ")
   while player.state.dance.beats.size < beats { player.state.advance() }
   if not can_write { file_details.chmod(".", 0o555) }
   _ = player.play("s")

@@ -10,13 +10,23 @@ import ../places
 import ../pole
 import ../view
 
+pub const up_arrow = "\x1b[A"
+pub const down_arrow = "\x1b[B"
+pub const right_arrow = "\x1b[C"
+pub const left_arrow = "\x1b[D"
+
+// The keys that go from the starting pace to each end. A beat takes 4 frames at the fastest, and at
+// the slowest a frame is one tick.
+pub const fastest_pace: Text = up_arrow.repeat(4)
+pub const slowest_pace: Text = down_arrow.repeat(2)
+
 // The keys as README.md lists them. What each action does is claimed in app.stet.
 pub const listed_keys: List<(Text, Action)> = [
   (" ", :start_or_pause),
   ("r", :turn_around),
   (".", :one_beat),
-  ("\x1b[A", :faster),
-  ("\x1b[B", :slower),
+  (up_arrow, :faster),
+  (down_arrow, :slower),
   ("+", :add_pair),
   ("-", :remove_pair),
   ("n", :new_dance),
@@ -28,8 +38,8 @@ pub const listed_keys: List<(Text, Action)> = [
   ("5", :call(:over_three)),
   ("6", :call(:basket)),
   ("7", :call(:barbers_pole)),
-  ("\x1b[D", :pick(:previous)),
-  ("\x1b[C", :pick(:next)),
+  (left_arrow, :pick(:previous)),
+  (right_arrow, :pick(:next)),
   ("c", :recolor(:next)),
   ("C", :recolor(:previous)),
   ("a", :recolor_ring),
@@ -38,8 +48,22 @@ pub const listed_keys: List<(Text, Action)> = [
   ("v", :switch_scale),
 ]
 
-// Enough frames for a dozen beats, at the first pace.
-pub const whole_dance = 13 * 16
+// The frames that a beat takes at the starting pace, where a frame is 3 ticks.
+pub const one_beat = 16
+
+// A beat with frames to spare, so that dancers who should stop at its end are seen if they go on.
+pub const over_a_beat = one_beat + 4
+
+// Enough frames for a dozen beats, at the starting pace.
+pub const whole_dance = 13 * one_beat
+
+// Where things are at 80 by 24, counting from 0. The status line is row 0, and the pole is below
+// it.
+pub const pole_left = 32
+pub const pole_columns = 48
+pub const marks_row = 20
+pub const ribbon_line_row = 21
+pub const help_row = 22
 
 // A Session runs the view with no terminal.
 pub data Player { state: App, session: ui.Session }
@@ -48,10 +72,12 @@ pub fn Player.new(size: (Int, Int) = (80, 24)) -> Player {
   Player { state: App.new(), session: ui.Session.new(size) }
 }
 
+// Opens a card whose lines are parted by slashes.
 pub fn Player.open(card: Str) -> Player {
   Player { ..Player.new(), state: App.following(cards.card_of(card)) }
 }
 
+// Opens a card, and dances it to its end.
 pub fn Player.finished(card: Str) -> Player {
   var player = Player.open(card)
   _ = player.play(" ")
@@ -65,7 +91,7 @@ pub fn Player.look(edit self) -> Frame {
   })
 }
 
-// Types the keys, lets some frames go by, and returns the screen. A beat is 16 frames at first.
+// Types the keys, lets some frames go by, and returns the screen.
 pub fn Player.play(edit self, keys: Str, frames: Size = 0) -> Frame {
   @session.send_keys(keys)
   for _ in 0..frames {
@@ -77,7 +103,7 @@ pub fn Player.play(edit self, keys: Str, frames: Size = 0) -> Frame {
 }
 
 pub fn Player.single_beats(edit self, count: Size) {
-  for _ in 0..count { _ = @play(".", 20) }
+  for _ in 0..count { _ = @play(".", over_a_beat) }
 }
 
 // Types the keys, lets some frames go by, and checks that the screen has each of these texts.
@@ -86,8 +112,8 @@ pub fn Player.expect_after(edit self, keys: Str, texts: [Str], frames: Size = 0)
   for text in texts { expect screen.contains(text) }
 }
 
-// Returns what a row of the screen says in the pole's columns, which at 80 start from 32.
-pub fn Player.words(edit self, row: Size, from: Size = 32) -> Text {
+// Returns what a row of the screen says from the pole's first column on.
+pub fn Player.words(edit self, row: Size, from: Size = pole_left) -> Text {
   var words = ""
   for char in @look().text().lines()[row].char_list()[from..] { words.push_char(char) }
   words.trim()
@@ -111,11 +137,11 @@ pub fn Player.beats_said_lost(edit self) -> Int {
 
 // Checks the colors of the marks below the pole, from left to right.
 pub fn Player.expect_marks(edit self, dyes: [Dye]) {
-  marks = pole.cells(@look())[20][32..].filter(((char, _)) => char is '●' | '◆')
+  marks = pole.cells(@look())[marks_row][pole_left..].filter(((char, _)) => char is '●' | '◆')
   expect marks.map(((_, style)) => style.color) == dyes.map(dye => ink.lit(dye.rgb(), 100))
 }
 
-// Checks that the pole, which has to fill its 48 columns, shows the beats from `first` on at this
+// Checks that the pole, which has to fill its columns, shows the beats from `first` on at this
 // many half-rows each. Returns how many crossings that is.
 pub fn Player.checked_crossings(edit self, beat_height: Size, first: Size = 0) -> Int {
   screen = @look()
@@ -126,7 +152,8 @@ pub fn Player.checked_crossings(edit self, beat_height: Size, first: Size = 0) -
     tick = beat * ticks_per_beat + places.half_beat
     half_row = (beat - first) * beat_height + beat_height / 2
     for outer in pole.passing_outside(dance, tick) {
-      column = 32 + places.bearing(dance, outer, tick) * 48 / places.circumference(dance)
+      at = places.bearing(dance, outer, tick)
+      column = pole_left + at * pole_columns / places.circumference(dance)
       (char, style) = rows[half_row / 2][column]
       color = if char == '▀' and half_row % 2 == 1 { style.background } else { style.color }
       expect pole.is_shade_of(color, outer, @state.wardrobe)
@@ -141,7 +168,8 @@ pub fn Player.checked_crossings(edit self, beat_height: Size, first: Size = 0) -
 pub fn Player.loose_rows(edit self) -> Int {
   rows = @play("t").text().lines().map(line => copy line.char_list())
   _ = @play("t")
-  rows.count(row => row.size > 32 and row[32..].has('│') and row[32..].all(c => c is '│' | ' '))
+  on_pole = rows.filter(row => row.size > pole_left).map(row => copy row[pole_left..])
+  on_pole.count(row => row.has('│') and row.all(char => char is '│' | ' '))
 }
 
 // Returns the colors and characters of both pictures, leaving out the words around them.
