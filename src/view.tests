@@ -414,14 +414,26 @@ test "keys that are typed together are saved in their order" {
   expect roses == ["roses scarlet", "roses coral"]
 }
 
-test "a dance that can't be saved goes on" {
-  var player = Player.open("pairs 1000 / figure 7 for 100000")
-  message = each("Couldn't save the dance.", too_many_pairs)
-  if message != too_many_pairs { file_details.chmod(".", 0o555) } else { _ = player.play("+") }
+const largest_card = "pairs 1000 / figure 7 for 100000"
+
+// Tries to save between the largest card's first two beats.
+fn expect_to_go_on_unsaved(edit player: Player, message: Str) {
   player.expect_after(".", ["Paused · beat 1/100000 · Barber's pole"], frames: over_a_beat)
   player.expect_after("s", [message])
   player.expect_after(".", ["Paused · beat 2/100000 · Barber's pole"], frames: over_a_beat)
   expect io.list_names(".").is_empty()
+}
+
+test "a dance goes on after a save in a folder that can't be written" {
+  var player = Player.open(largest_card)
+  file_details.chmod(".", 0o555)
+  expect_to_go_on_unsaved(edit player, "Couldn't save the dance.")
+}
+
+test "a dance goes on after a save with too many pairs" {
+  var player = Player.open(largest_card)
+  _ = player.play("+")
+  expect_to_go_on_unsaved(edit player, too_many_pairs)
 }
 
 test "v changes nothing but the key help while the weave is short" {
@@ -693,7 +705,7 @@ test "a dance with too many pairs to save says so, and saves with one fewer" {
 
 test "on each side of a card's limits, and with any disk, a save gives its true reason" {
   (pairs, beats, can_write) = (each(1000, 1001), each(100_000, 100_001), each(true, false))
-  var player = Player.open("pairs 1000 / figure 7 for 100000")
+  var player = Player.open(largest_card)
   _ = player.play("+".repeat(pairs - 1000) + fastest_pace + "7 ")
   while player.state.dance.beats.size < beats { player.state.advance() }
   if not can_write { file_details.chmod(".", 0o555) }
