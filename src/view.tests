@@ -1,7 +1,8 @@
 // The layout, the keys, the status line and the two pictures. Each larger feature of the screen has
 // its tests in screen/.
 import ./screen/player {
-  Player, help_row, left_arrow, listed_keys, one_beat, picture, right_arrow, slowest_pace, up_arrow,
+  Player, down_arrow, help_row, left_arrow, listed_keys, one_beat, picture, right_arrow,
+  slowest_pace, up_arrow,
 }
 
 test "the first screen says how to begin, and lists the figures" {
@@ -34,6 +35,19 @@ test "on a very short screen, the status line keeps its row" {
   player.expect_after("", ["Press space to dance"])
 }
 
+test "a short screen hides the list of figures, which can still be called" {
+  var player = Player.new((80, 18))
+  titles = Figure.all.map(figure => figure.title)
+  player.expect_after("", titles)
+  player.session.resize((80, 17))
+  short = player.look().text()
+  expect not titles.any(title => short.contains(title))
+
+  _ = player.play("3")
+  player.session.resize((80, 18))
+  player.expect_after("", ["▸3 Roses stand still"])
+}
+
 test "each key does what it's listed for, before a dance and during one" {
   (key, action) = each(listed_keys)
   var player = Player.new()
@@ -57,6 +71,21 @@ test "the screen shows the pairs and the pace as they change" {
   expect screen.contains("7 pairs") and screen.contains("lively")
 }
 
+test "= adds a pair as + does, and the last pair can't leave" {
+  var player = Player.new()
+  player.expect_after("=", ["7 pairs"])
+  player.expect_after("-".repeat(6), ["1 pair ", "Press space to dance"])
+  player.expect_after("-", ["1 pair ", "It takes two to dance."])
+}
+
+test "the arrows go through every pace, and stop at each end" {
+  var player = Player.new()
+  player.expect_after(down_arrow.repeat(3), ["stately"])
+  for pace in ["gentle", "walking", "lively", "skipping", "romping", "whirling", "whirling"] {
+    player.expect_after(up_arrow, [pace])
+  }
+}
+
 test "t switches between satin and threads" {
   var player = Player.new()
   expect player.look().text().contains("▀")
@@ -71,6 +100,20 @@ test "the arrows pick a ribbon, and c and C recolor it" {
   expect player.play("{right_arrow}C").text().contains("thorn 1 is sky")
   expect player.play("{left_arrow}{left_arrow}").text().contains("thorn 6 is sky")
   expect player.play("-p").text().contains("thorn 5 is white · Candy cane palette")
+}
+
+test "p goes through every palette, and back to the first" {
+  var player = Player.new()
+  for ending in [
+    "scarlet · Candy cane palette",
+    "primrose · Meadow palette",
+    "scarlet · Rainbow palette",
+    "gold · Sunset palette",
+    "blue · Gingham palette",
+    "scarlet · Festival palette",
+  ] {
+    expect player.line_after("p") == "● rose 1 is {ending}"
+  }
 }
 
 test "the status follows the dance forward and back through a change of figure" {

@@ -77,6 +77,14 @@ test "an encore dances what was woven, with its last beat finished" {
   player.expect_after("5.", ["Paused · beat 4 · Over three, under one"], frames: over_a_beat)
 }
 
+test "an encore partway through a card drops the rest of the card for good" {
+  var player = Player.open("figure 1 for 4 / figure 3 for 4")
+  player.single_beats(2)
+  for keys in ["e ", "n "] {
+    player.expect_after(keys, ["Finished · beat 2/2 · Over one, under one"], frames: whole_dance)
+  }
+}
+
 test "an encore forgets a basket that was called but not danced" {
   var player = Player.new()
   _ = player.play(".", over_a_beat)

@@ -109,6 +109,12 @@ test "the squeezed view counts the beats that it leaves out, and the usual one d
   expect player.line_after("") == as_usual
 }
 
+test "a count of a thousand beats has a comma" {
+  var player = Player.finished("figure 1 for 1019")
+  expect player.line_after("tv") == "● rose 1 is scarlet · 1,000 beats out of sight"
+  expect player.line_after("t") == "● rose 1 is scarlet · 981 beats out of sight"
+}
+
 test "a pole that's too narrow for its ribbons has its beats counted too" {
   var player = Player.finished("pairs 25 / figure 1 for 20")
   player.expect_after("v", ["Widen the window to see every ribbon.", as_usual])
@@ -171,6 +177,17 @@ test "a hint has the line to itself if that would be too long" {
   expect player.words(16, from: 28) == "● rose 1 is scarlet · 2 beats out of sight"
   player.session.resize((69, 20))
   expect player.words(16, from: 28) == "2 beats out of sight"
+}
+
+test "a hint that's too long even by itself is cut short" {
+  var player = Player.finished("figure 1 for 20")
+  _ = player.play("v")
+
+  // At these sizes the key help takes five rows, which puts the line in row 18.
+  player.session.resize((40, 24))
+  expect player.words(18, from: 16) == "stretch to see the weave"
+  player.session.resize((38, 24))
+  expect player.words(18, from: 16) == "stretch to see the we…"
 }
 
 test "no key dismisses a hint that still applies" {

@@ -31,6 +31,19 @@ test "a saved card has a line for each run of a figure, and gives the same pole"
   expect picture(again.look()) == picture(player.look())
 }
 
+test "pairs who rejoin are saved in the colors that they left in, and new ones in the card's" {
+  var player = Player.open("pairs 2 / roses lime teal violet / thorns white / figure 1 for 1")
+  player.expect_after("a-++ ", ["Finished · beat 1/1"], frames: over_a_beat)
+  _ = player.play("s")
+  expect io.read_text("maypole-1.txt") == """
+    pairs 3
+    roses lime lime violet
+    thorns white white white
+    figure 1 for 1
+
+    """
+}
+
 test "saving takes the lowest free numbers, and leaves out what was unwound" {
   for name in ["maypole-1.txt", "maypole-3.txt"] { Fs.write_file(name, "old") }
   var player = Player.new()
