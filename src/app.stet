@@ -57,8 +57,8 @@ pub type App {
   pub readonly scale: Scale = :usual,
   // The dancer whose ribbon is to be recolored.
   pub readonly picked: Dancer = places.dancer_at(0),
-  // Why the last action was refused, why it changed the figure, or how a save went. That lasts
-  // until the dance begins or is all unwound.
+  // Why the last action was refused, why it changed the figure, or how a save went. The next
+  // action clears it or replaces it. It also goes when the dance begins or is all unwound.
   pub readonly notice: Notice? = none,
 }
   // The dancers face forward again once there's nothing left to unwind.
@@ -102,24 +102,6 @@ pub type Notice =
   | too_many_pairs
   | too_many_beats
   | not_saved
-
-pub fn Notice.message(self, beats_begun: Size) -> Text {
-  match self {
-    :nothing_to_unwind => "There's nothing to unwind yet."
-    :nothing_woven => "Nothing is woven yet."
-    :dance_has_begun => "Pairs change before a dance: n starts anew."
-    :last_pair => "It takes two to dance."
-    :basket_refused => "The basket needs an even number of pairs."
-    :basket_replaced => "No basket with odd pairs: over two instead."
-    :card_ended => "The card has ended: call a figure to go on."
-    :saved(number, beats) if beats < beats_begun =>
-      "Saved only {beats} of {beats_begun} beats as {card_files.name(number)}."
-    :saved(number, _) => "Saved as {card_files.name(number)}."
-    :too_many_pairs => "Not saved: a card holds {cards.most_pairs.with_commas()} pairs at most."
-    :too_many_beats => "Not saved: a card holds {cards.most_beats.with_commas()} beats at most."
-    :not_saved => "Couldn't save the dance."
-  }
-}
 
 spec fn is_at_end(plan: Plan, dance: Dance) -> Bool {
   plan is :card(figures) and dance.now == figures.size * ticks_per_beat

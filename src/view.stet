@@ -1,7 +1,9 @@
 // What the screen shows, and what each key does.
 import extra/term_ui as ui
 import extra/tui { Frame, Key, Run, Style }
-import ./app { Action, App, frame_time }
+import ./app { Action, App, Notice, frame_time }
+import ./card_files
+import ./cards
 import ./figures { Figure }
 import ./green
 import ./ink
@@ -95,7 +97,7 @@ fn figure_call(key: Key) -> Action? {
 
 fn status_line(state: App, pole_room: Size) {
   if state.notice is some(notice) {
-    return ui.label(notice.message(state.dance.beats.size), style: alert)
+    return ui.label(notice_text(notice, state.dance.beats.size), style: alert)
   }
 
   if not state.dance.has_begun() and pole.hides_weave(state.dance, pole_room) {
@@ -113,6 +115,24 @@ fn status_line(state: App, pole_room: Size) {
   out_of = if state.plan is :card(figures) { "/{figures.size}" } else { "" }
   details = " · beat {state.dance.beats.size}{out_of} · {beat.figure.title}"
   ui.styled_text([Run { text: doing, style: strong }, Run { text: details }], wraps: false)
+}
+
+fn notice_text(notice: Notice, beats_begun: Size) -> Text {
+  match notice {
+    :nothing_to_unwind => "There's nothing to unwind yet."
+    :nothing_woven => "Nothing is woven yet."
+    :dance_has_begun => "Pairs change before a dance: n starts anew."
+    :last_pair => "It takes two to dance."
+    :basket_refused => "The basket needs an even number of pairs."
+    :basket_replaced => "No basket with odd pairs: over two instead."
+    :card_ended => "The card has ended: call a figure to go on."
+    :saved(number, beats) if beats < beats_begun =>
+      "Saved only {beats} of {beats_begun} beats as {card_files.name(number)}."
+    :saved(number, _) => "Saved as {card_files.name(number)}."
+    :too_many_pairs => "Not saved: a card holds {cards.most_pairs.with_commas()} pairs at most."
+    :too_many_beats => "Not saved: a card holds {cards.most_beats.with_commas()} beats at most."
+    :not_saved => "Couldn't save the dance."
+  }
 }
 
 fn pole_panel(state: App, can_shade: Bool) {
