@@ -1,7 +1,7 @@
 // What the user can do to a dance. This module knows nothing about keys or the screen.
 import ./card_files
 import ./cards { Card }
-import ./dance { Dance, starting_pairs, ticks_per_beat }
+import ./dance { Dance, Pairs, starting_pairs, ticks_per_beat }
 import ./dyes { Wardrobe }
 import ./figures { Figure }
 import ./places { Dancer }
@@ -236,37 +236,47 @@ pub fn App.act(edit self, action: Action) {
     :one_beat => @motion = :to_end_of_beat
     :turn_around => {
       @is_unwinding = not @is_unwinding
-      if not @is_unwinding and @plan.has_run_out(@dance) { @motion = :resting }
+
+      // Dancers who turn at a card's end rest there. This can't ask `is_finished`, since App's
+      // methods need its claims to hold, and one says that finished dancers are already resting.
+      if @plan.has_run_out(@dance) { @motion = :resting }
     }
     :faster => @pace = Pace.all[min(Int(@pace) + 1, Pace.all.size - 1)]
     :slower => @pace = Pace.all[max(Int(@pace) - 1, 0)]
     :call(figure) => @plan = :called(figure)
-    :add_pair => @dance = Dance.new(@dance.pairs + 1)
-    :remove_pair => {
-      @dance = Dance.new(@dance.pairs - 1)
-      @picked.number = min(@picked.number, @dance.pairs - 1)
-    }
+    :add_pair => @set_pairs(@dance.pairs + 1)
+    :remove_pair => @set_pairs(@dance.pairs - 1)
     :pick(way) => @picked = neighbor(@dance, @picked, way)
     :recolor(way) => @wardrobe.recolor(@picked, way.step)
     :recolor_ring => @wardrobe.spread_dye(@picked, @dance.pairs)
     :next_palette => @wardrobe.next_palette()
     :switch_texture => @texture = if @texture is :satin { :threads } else { :satin }
     :switch_scale => @scale = if @scale is :usual { :squeezed } else { :usual }
-    :new_dance | :encore => {
-      if action is :encore { @plan = :card(@dance.figures()) }
-      @dance = Dance.new(@dance.pairs)
-      @motion = :resting
-      @is_unwinding = false
+    :new_dance => @clear_pole()
+    :encore => {
+      woven = @dance.figures()
+      @clear_pole()
+      @plan = :card(woven)
     }
   }
+}
 
-  // A pair that joined or left may have made the number odd. A card keeps its baskets for later.
-  if action is :add_pair | :remove_pair
-      and not Figure.basket.suits(@dance.pairs)
-      and @plan.has_basket() {
-    if @plan is :called(_) { @plan = :called(:over_two) }
-    @notice = :basket_replaced
-  }
+fn App.set_pairs(edit self, pairs: Pairs) {
+  proved require not @dance.has_begun()
+
+  @dance = Dance.new(pairs)
+  @picked.number = min(@picked.number, pairs - 1)
+  loses_basket = not Figure.basket.suits(pairs) and @plan.has_basket()
+  @notice = if loses_basket { :basket_replaced } else { none }
+  @plan.adapt_to(pairs)
+}
+
+fn App.clear_pole(edit self) {
+  proved require @notice is none
+
+  @dance = Dance.new(@dance.pairs)
+  @motion = :resting
+  @is_unwinding = false
 }
 
 // This is apart from `act`, since it's the one thing that the user can do to the disk.

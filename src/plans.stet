@@ -16,6 +16,16 @@ pub fn Plan.figure(self, beat: Size, pairs: Size) -> Figure {
     :card(figures) => figures[min(beat, figures.size - 1)]
   }
 
+  suited_to(figure, pairs)
+}
+
+// Replaces a call that this many pairs can't dance. A card keeps its baskets for later.
+pub fn Plan.adapt_to(edit self, pairs: Size) {
+  if self is :called(figure) { self = :called(suited_to(figure, pairs)) }
+}
+
+// Returns the figure, or the one that takes its place if this many pairs can't dance it.
+fn suited_to(figure: Figure, pairs: Size) -> Figure {
   if figure.suits(pairs) { figure } else { :over_two }
 }
 
