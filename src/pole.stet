@@ -24,32 +24,34 @@ pub type Scale = usual | squeezed
 const down_right = "\u{2572}"
 const down_left = "\u{2571}"
 
+// Returns how many of a frame's rows the pole gets. The last is for the dancers' marks.
+fn pole_rows(frame_rows: Size) -> Size { max(frame_rows - 1, 0) }
+
+// Giving every pair the same whole number of columns keeps the weave even.
+fn columns_per_pair(dance: Dance, room: Size) -> Size { room / dance.pairs }
+
+// How much of the weave the room's columns can show.
+type Fit =
+  // There are more ribbons than columns, so some can't be seen.
+  | crowded
+  // The crossings fill the pole, and the plain weave looks like stripes.
+  | narrow
+  | roomy
+
+fn fit(dance: Dance, room: Size) -> Fit {
+  match columns_per_pair(dance, room) {
+    0 | 1 => :crowded
+    2 => :narrow
+    else => :roomy
+  }
+}
+
+pub fn hides_weave(dance: Dance, room: Size) -> Bool { fit(dance, room) is :narrow }
+
 // The part of the pole that's on the screen. It starts at the column `left`, and `top` is how many
 // half-rows have scrolled away.
 data Window { left: Int, columns: Size, circumference: Int, beat_height: Int, top: Int }
   where beat_height >= 1 and top >= 0
-
-// Returns whether there are more ribbons than columns, so that some can't be seen.
-fn is_crowded(dance: Dance, room: Size) -> Bool { 2 * dance.pairs > room }
-
-// Returns whether each pair gets just two columns. The crossings then fill the pole, and the plain
-// weave looks like stripes.
-pub fn hides_weave(dance: Dance, room: Size) -> Bool { room / dance.pairs == 2 }
-
-// What the picture of the pole leaves out.
-pub type Hint = beats_out_of_sight(Int) | too_narrow | too_squeezed
-
-// Returns the hint for what `draw` paints in a frame of this size.
-pub fn hint(dance: Dance, room: Size, frame_rows: Size, texture: Texture, scale: Scale) -> Hint? {
-  if not dance.has_begun() { return none }
-  window = Window.new(dance, room, max(frame_rows - 1, 0), texture, scale)
-  if scale is :squeezed and window.top > 0 {
-    return :beats_out_of_sight(window.top / window.beat_height)
-  }
-
-  if hides_weave(dance, room) { return :too_narrow }
-  if window.beat_height == 1 and room / dance.pairs >= 3 { :too_squeezed } else { none }
-}
 
 fn Window.new(dance: Dance, room: Size, rows: Size, texture: Texture, scale: Scale) -> Window {
   usual = Window.usual(dance, room, rows)
@@ -63,8 +65,10 @@ fn Window.new(dance: Dance, room: Size, rows: Size, texture: Texture, scale: Sca
 }
 
 fn Window.usual(dance: Dance, room: Size, rows: Size) -> Window {
-  // Giving every pair the same whole number of columns keeps the weave even.
-  columns = if is_crowded(dance, room) { room } else { room / dance.pairs * dance.pairs }
+  columns = match fit(dance, room) {
+    :crowded => room
+    :narrow | :roomy => columns_per_pair(dance, room) * dance.pairs
+  }
 
   // Ribbons slope at about 45 degrees, unless that would leave fewer than six beats in sight.
   beat_height = max(min(columns.ceil_div(2 * dance.pairs), rows / 3), 2)
@@ -108,7 +112,7 @@ pub fn draw(
   can_shade: Bool,
 ) {
   if frame.rows == 0 { return }
-  rows = frame.rows - 1
+  rows = pole_rows(frame.rows)
   window = Window.new(dance, frame.columns, rows, texture, scale)
   for row in 0..rows {
     for column in 0..window.columns {
@@ -128,14 +132,16 @@ pub fn draw(
     }
   }
 
-  if is_crowded(dance, frame.columns) {
-    return frame.put(0, rows, "Widen the window to see every ribbon.", Style { color: :yellow })
+  marks_row = rows
+  if fit(dance, frame.columns) is :crowded {
+    warning = "Widen the window to see every ribbon."
+    return frame.put(0, marks_row, warning, Style { color: :yellow })
   }
 
   for dancer in places.inside_first(dance) {
     column = window.column(places.bearing(dance, dancer, dance.now))
     style = ink.mark_style(wardrobe, dancer, picked)
-    frame.put(window.left + column, rows, ink.mark(dancer.ring), style)
+    frame.put(window.left + column, marks_row, ink.mark(dancer.ring), style)
   }
 }
 
@@ -169,6 +175,24 @@ fn grain(dance: Dance, strand: Strand, depth: Size) -> Str {
 // Returns a percentage. A ribbon is brightest down its middle, and in shadow where it dives under.
 fn light_on(strand: Strand) -> Int {
   105 - 12 * strand.across.pow(2) / place.pow(2) - 45 * strand.dip.pow(2) / place.pow(2)
+}
+
+// What the picture of the pole leaves out.
+pub type Hint = beats_out_of_sight(Int) | too_narrow | too_squeezed
+
+// Returns the hint for what `draw` paints in a frame of this size.
+pub fn hint(dance: Dance, room: Size, frame_rows: Size, texture: Texture, scale: Scale) -> Hint? {
+  if not dance.has_begun() { return none }
+  window = Window.new(dance, room, pole_rows(frame_rows), texture, scale)
+  if scale is :squeezed and window.top > 0 {
+    return :beats_out_of_sight(window.top / window.beat_height)
+  }
+
+  match fit(dance, room) {
+    :crowded => none  // `draw` asks for room itself, in place of the marks.
+    :narrow => :too_narrow
+    :roomy => if window.beat_height == 1 { :too_squeezed } else { none }
+  }
 }
 
 // The pole fits in the room, and fills most of it.

@@ -136,9 +136,11 @@ fn notice_text(notice: Notice, beats_begun: Size) -> Text {
 }
 
 fn pole_panel(state: App, can_shade: Bool) {
-  var columns: Size = 0, rows: Size = 0
+  // The hint has to be about the very frame that was painted. Only the canvas's closure is told its
+  // size, and the hint's line lies outside the canvas, so these carry the size out.
+  var room: Size = 0, frame_rows: Size = 0
   ui.canvas((edit frame) => {
-    (columns, rows) = (frame.columns, frame.rows)
+    (room, frame_rows) = (frame.columns, frame.rows)
     pole.draw(
       edit frame,
       state.dance,
@@ -150,7 +152,7 @@ fn pole_panel(state: App, can_shade: Bool) {
     )
   })
 
-  ribbon_line(state, pole.hint(state.dance, columns, rows, state.texture, state.scale), columns)
+  ribbon_line(state, pole.hint(state.dance, room, frame_rows, state.texture, state.scale), room)
 }
 
 fn ribbon_line(state: App, hint: Hint?, room: Size) {
