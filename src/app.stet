@@ -4,9 +4,9 @@ import ./cards { Card }
 import ./dance { Dance, Pairs, starting_pairs, ticks_per_beat }
 import ./dyes { Wardrobe }
 import ./figures { Figure }
+import ./layout { Scale, Texture }
 import ./places { Dancer }
 import ./plans { Plan, as_danced }
-import ./pole { Scale, Texture }
 
 // The dancers move this often.
 pub const frame_time = 40ms

@@ -9,7 +9,7 @@ import terminal
 import extra/term_ui as ui
 import ./app { App }
 import ./cards { BadCard, Card }
-import ./pole { Texture }
+import ./layout { Texture }
 import ./view
 
 // **Saving harms nothing.** The only call that writes is one that refuses a name that's taken.

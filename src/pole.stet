@@ -1,105 +1,19 @@
-// Draws the unrolled pole. A cell is about twice as tall as it's wide, so heights are in half-rows.
+// Paints the unrolled pole, and the marks below it.
 import extra/tui { Color, Frame, Style }
 import ./cloth { Strand }
 import ./dance { Dance, ticks_per_beat }
 import ./dyes { Rgb, Wardrobe }
 import ./ink
+import ./layout { Scale, Texture, Window, fit, pole_rows }
 import ./places { Dancer, half_beat, place, spacing }
 
 part proofs/pole
 
 const wood = Rgb { red: 0x3a, green: 0x2a, blue: 0x20 }
 
-// Satin is made of shaded half-blocks, which need many colors. Threads can be read with none.
-// `detail` is how many half-rows show one point of the cloth.
-pub table Texture | detail: Size {
-  satin           | 1
-  threads         | 2
-}
-
-// The squeezed view shortens the beats, to bring the whole weave into sight.
-pub type Scale = usual | squeezed
-
 // The box-drawing diagonals.
 const down_right = "\u{2572}"
 const down_left = "\u{2571}"
-
-// Returns how many of a frame's rows the pole gets. The last is for the dancers' marks.
-fn pole_rows(frame_rows: Size) -> Size { max(frame_rows - 1, 0) }
-
-// Giving every pair the same whole number of columns keeps the weave even.
-fn columns_per_pair(dance: Dance, room: Size) -> Size { room / dance.pairs }
-
-// How much of the weave the room's columns can show.
-type Fit =
-  // There are more ribbons than columns, so some can't be seen.
-  | crowded
-  // The crossings fill the pole, and the plain weave looks like stripes.
-  | narrow
-  | roomy
-
-fn fit(dance: Dance, room: Size) -> Fit {
-  match columns_per_pair(dance, room) {
-    0 | 1 => :crowded
-    2 => :narrow
-    else => :roomy
-  }
-}
-
-pub fn hides_weave(dance: Dance, room: Size) -> Bool { fit(dance, room) is :narrow }
-
-// The part of the pole that's on the screen. It starts at the column `left`, and `top` is how many
-// half-rows have scrolled away.
-data Window { left: Int, columns: Size, circumference: Int, beat_height: Int, top: Int }
-  where beat_height >= 1 and top >= 0
-
-fn Window.new(dance: Dance, room: Size, rows: Size, texture: Texture, scale: Scale) -> Window {
-  usual = Window.usual(dance, room, rows)
-  beats = dance.beats.size
-  if scale is :usual or beats == 0 { return usual }
-
-  // Beats that were any shorter than the texture's detail would share cells, and their crossings
-  // would show the wrong ribbon. So a dance that's too long for that loses its top.
-  beat_height = max(min(2 * rows / beats, usual.beat_height), texture.detail)
-  Window { ..usual, beat_height, top: max(beats * beat_height - 2 * rows, 0) }
-}
-
-fn Window.usual(dance: Dance, room: Size, rows: Size) -> Window {
-  columns = match fit(dance, room) {
-    :crowded => room
-    :narrow | :roomy => columns_per_pair(dance, room) * dance.pairs
-  }
-
-  // Ribbons slope at about 45 degrees, unless that would leave fewer than six beats in sight.
-  beat_height = max(min(columns.ceil_div(2 * dance.pairs), rows / 3), 2)
-
-  // The weaving goes three quarters of the way down, and from then on the pole scrolls. On a pole
-  // of one row, that would take it past the latest beat.
-  woven_rows = dance.now * beat_height / ticks_per_beat / 2
-  latest_beat_row = (dance.beats.size - 1) * beat_height / 2
-  top = 2 * max(min(woven_rows - rows * 3 / 4, latest_beat_row), 0)
-  circumference = places.circumference(dance)
-  Window { left: (room - columns) / 2, columns, circumference, beat_height, top }
-}
-
-fn Window.bearing(self, column: Size) -> Int { (2 * column + 1) * @circumference / (2 * @columns) }
-
-fn Window.column(self, bearing: Int) -> Int { bearing * @columns / @circumference }
-
-fn Window.depth(self, half_row: Size) -> Size {
-  (2 * (@top + half_row) + 1) * ticks_per_beat / (2 * @beat_height)
-}
-
-// Returns the ribbon that half of a cell shows. Satin draws both halves, and threads the upper.
-fn Window.strand(self, dance: Dance, column: Size, half_row: Size) -> Strand? {
-  cloth.strand_at(dance, min(@depth(half_row), @deepest(dance)), @bearing(column))
-}
-
-// Returns the depth below which every row is drawn alike. Loose ribbons narrow as they hang, and
-// they have to stay wider than a column, or they could fall between two.
-fn Window.deepest(self, dance: Dance) -> Size {
-  cloth.depth_of_half_width(dance, @circumference / (2 * @columns) + 1)
-}
 
 // Fills the frame with the pole, and with the dancers who hold the ribbons' ends in its last row.
 pub fn draw(
@@ -195,73 +109,6 @@ pub fn hint(dance: Dance, room: Size, frame_rows: Size, texture: Texture, scale:
   }
 }
 
-// The pole fits in the room, and fills most of it.
-pub proof fn window_fits(dance: Dance, room: Size, rows: Size, texture: Texture, scale: Scale) {
-  require room > 0
-
-  spec window = Window.new(dance, room, rows, texture, scale)
-  claim 0 <= window.left and window.left + window.columns <= room and 2 * window.columns > room
-}
-
-// Returns whether all of a beat, counted from 0, lies within this many rows.
-spec fn Window.shows_beat(self, beat: Int, rows: Int) -> Bool {
-  @top <= beat * @beat_height and (beat + 1) * @beat_height <= @top + 2 * rows
-}
-
-// **The latest beat is in sight,** in either view, and that's all of it even if it's under way.
-pub proof fn latest_beat_is_in_sight(
-  dance: Dance,
-  room: Size,
-  rows: Size,
-  texture: Texture,
-  scale: Scale,
-) {
-  require dance.has_begun(), rows > 0
-
-  claim Window.new(dance, room, rows, texture, scale).shows_beat(dance.beats.size - 1, rows)
-}
-
-// The squeezed view shows every beat, or else the latest ones: two for each row in satin, and one
-// in threads.
-pub proof fn squeezed_weave_is_in_sight(
-  dance: Dance,
-  room: Size,
-  rows: Size,
-  texture: Texture,
-  beat: Size,
-) {
-  spec most_beats = if texture is :satin { 2 * rows } else { rows }
-
-  require beat < dance.beats.size, dance.beats.size - beat <= most_beats
-
-  spec window = Window.new(dance, room, rows, texture, :squeezed)
-  claim window.shows_beat(beat, rows)
-  claim if dance.beats.size <= most_beats { window.top == 0 }
-}
-
-// Squeezed beats are as tall as will fit, but never taller than usual, and the width is unchanged.
-pub proof fn squeezing_only_shortens_beats(dance: Dance, room: Size, rows: Size, texture: Texture) {
-  spec usual = Window.new(dance, room, rows, texture, :usual)
-  spec squeezed = Window.new(dance, room, rows, texture, :squeezed)
-
-  claim squeezed.beat_height <= usual.beat_height
-  claim squeezed.beat_height == usual.beat_height
-    or dance.beats.size * (squeezed.beat_height + 1) > 2 * rows
-  claim squeezed == Window { ..usual, beat_height: squeezed.beat_height, top: squeezed.top }
-}
-
-// The weave is said to be hidden just when the pole that's drawn has two columns for each pair.
-pub proof fn weave_is_hidden_at_two_columns(
-  dance: Dance,
-  room: Size,
-  rows: Size,
-  texture: Texture,
-  scale: Scale,
-) {
-  claim hides_weave(dance, room)
-    == (Window.new(dance, room, rows, texture, scale).columns == 2 * dance.pairs)
-}
-
 // **No beat goes missing unsaid.** In the squeezed view, the beats that aren't wholly in sight are
 // just the earliest ones that the hint counts, and with no count there are none.
 pub proof fn hint_counts_what_is_out_of_sight(
@@ -305,33 +152,6 @@ pub proof fn hint_is_given_when_it_applies(
     } else {
       none
     }
-}
-
-// **The columns cover exactly one lap.** They go around the pole in steps that are as even as whole
-// bearings allow, and the step from the last column to the first is like any other.
-pub proof fn columns_cover_one_lap(
-  dance: Dance,
-  room: Size,
-  rows: Size,
-  texture: Texture,
-  scale: Scale,
-  column: Size,
-) {
-  spec window = Window.new(dance, room, rows, texture, scale)
-
-  require column < window.columns
-
-  spec lap = places.circumference(dance)
-  spec next = if column + 1 < window.columns {
-    window.bearing(column + 1)
-  } else {
-    lap + window.bearing(0)
-  }
-
-  spec step = next - window.bearing(column)
-
-  claim 0 <= window.bearing(column) < lap
-  claim (step * window.columns - lap).abs() < window.columns
 }
 
 // What would be drawn beyond one edge of the screen's pole is what's drawn at the other.

@@ -7,7 +7,8 @@ import ./cards
 import ./figures { Figure }
 import ./green
 import ./ink
-import ./pole { Hint, Scale }
+import ./layout { Scale }
+import ./pole { Hint }
 
 // The side panel's share of the screen, which leaves 48 of 80 columns for the pole.
 const side_percent: u8 = 39
@@ -100,7 +101,7 @@ fn status_line(state: App, pole_room: Size) {
     return ui.label(notice_text(notice, state.dance.beats.size), style: alert)
   }
 
-  if not state.dance.has_begun() and pole.hides_weave(state.dance, pole_room) {
+  if not state.dance.has_begun() and layout.hides_weave(state.dance, pole_room) {
     return ui.label("Widen the window to see the weave.", style: alert)
   }
 
