@@ -6,9 +6,10 @@ import ./card_files
 import ./cards
 import ./figures { Figure }
 import ./green
+import ./hints { Hint }
 import ./ink
 import ./layout { Scale }
-import ./pole { Hint }
+import ./pole
 
 // The side panel's share of the screen, which leaves 48 of 80 columns for the pole.
 const side_percent: u8 = 39
@@ -153,7 +154,7 @@ fn pole_panel(state: App, can_shade: Bool) {
     )
   })
 
-  ribbon_line(state, pole.hint(state.dance, room, frame_rows, state.texture, state.scale), room)
+  ribbon_line(state, hints.hint(state.dance, room, frame_rows, state.texture, state.scale), room)
 }
 
 fn ribbon_line(state: App, hint: Hint?, room: Size) {
