@@ -1,6 +1,6 @@
 import ./dance as history { ticks_per_beat }
 import ./figures { Figure }
-import ./pole
+import ./frames
 
 // The size of this picture on a screen of 80 by 24.
 const columns = 30
@@ -119,7 +119,7 @@ test "each dancer is drawn in their own color, in the direction of their bearing
   for _ in 0..each(0, 12, 24, 37) { dance.step_forward(:over_one) }
   var frame = Frame.new((columns, rows))
   draw(edit frame, dance, Wardrobe.new(), places.dancer_at(0))
-  screen = pole.cells(frame)
+  screen = frames.cells(frame)
   for cell, dancer in Ground.new(columns, rows).marks(dance) {
     (char, style) = screen[cell.row][cell.column]
     expect "{char}" == ink.mark(dancer.ring)

@@ -4,7 +4,7 @@ import system { FakeDisk, FakeEnv, FakeLog, FakeStdin, FakeStdout }
 import unix { FakeTerminal }
 import extra/tui { Frame, Pane, Style }
 import ./dyes { Dye }
-import ./pole
+import ./frames
 import ./screen/player { marks_row, pole_left, right_arrow }
 
 with Env = FakeEnv.new(),
@@ -64,7 +64,7 @@ fn pole_on(term: Str, keys: Str) -> List<(Char, Style)> {
   Stdin.after(1s, keys)
   Stdin.after(3s, "q")
   expect main() == 0
-  pole.cells(last_screen())[1..marks_row].flat_map(line => copy line[pole_left..])
+  frames.cells(last_screen())[1..marks_row].flat_map(line => copy line[pole_left..])
 }
 
 // Returns what the terminal showed just before the program left it.

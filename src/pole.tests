@@ -1,5 +1,6 @@
 import ./dance as history { Pairs }
 import ./figures { Figure, Ring }
+import ./frames { cells, is_shade_of }
 
 fn drawn(dance: Dance, size: (Int, Int), texture: Texture, scale: Scale = :usual) -> Frame {
   var frame = Frame.new(size)
@@ -45,39 +46,20 @@ test "a pole of one row shows the latest beat, and not just loose ribbons" {
   expect picture.lines()[0].contains("R") and not picture.contains("│")
 }
 
-// Returns the color of each half-row of each column.
-fn pixels(frame: Frame) -> Map<(Int, Int), Color> {
-  var colors = Map<(Int, Int), Color>()
-  for row, runs in frame.runs() {
-    for column, style in runs.flat_map(run => List.filled(run.text.char_count(), run.style)) {
-      colors[(column, 2 * row)] = style.color
-      colors[(column, 2 * row + 1)] = style.background
-    }
-  }
-
-  colors
-}
-
 test "on the screen, each crossing has the color of the dancer who was outside" {
   // At this size a place is 4 columns wide, and a beat is 4 half-rows tall.
   dance = history.danced(3, [each(Figure.all), each(Figure.all), :over_one, :roses_stand])
-  colors = pixels(drawn(dance, (24, 20), :satin))
-  dancers = places.dancers(dance)
+  screen = cells(drawn(dance, (24, 20), :satin))
   var crossings = 0
   for tick in 0..dance.now {
-    for outer in dancers {
-      at = places.bearing(dance, outer, tick)
-      is_passing_outside = dancers.any(
-        inner => places.bearing(dance, inner, tick) == at
-          and places.reach(dance, inner, tick) < places.reach(dance, outer, tick)
-      )
-      if is_passing_outside {
-        shown = colors.get((at / 12, tick / 12))
-        expect List
-          .filled_by(16, step => 90 + step)
-          .any(light => shown == ink.lit(Wardrobe.new().dye(outer).rgb(), light))
-        crossings += 1
-      }
+    for outer in passing_outside(dance, tick) {
+      (column, half_row) = (places.bearing(dance, outer, tick) / 12, tick / 12)
+      (_, style) = screen[half_row / 2][column]
+      color = if half_row % 2 == 0 { style.color } else { style.background }
+
+      // The ribbon that's on top isn't in shadow.
+      expect is_shade_of(color, outer, dimmest: 90)
+      crossings += 1
     }
   }
 
@@ -108,21 +90,6 @@ fn medley(pairs: Pairs, ticks: Size) -> Dance {
   }
 
   dance
-}
-
-// Returns the character and the style in each cell of each row.
-pub fn cells(frame: Frame) -> List<List<(Char, Style)>> {
-  frame.runs()
-    .map(runs => runs.flat_map(run => run.text.char_list().map(char => (char, run.style))))
-}
-
-pub fn is_shade_of(color: Color, dancer: Dancer, wardrobe: Wardrobe = Wardrobe.new()) -> Bool {
-  rgb = wardrobe.dye(dancer).rgb()
-  for light in reverse 48..=105 {
-    if color == ink.lit(rgb, light) { return true }
-  }
-
-  false
 }
 
 test "the painted columns show exactly one lap of the cloth, however many pairs there are" {

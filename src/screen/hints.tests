@@ -3,13 +3,13 @@
 import system { FakeDisk }
 import extra/tui { Run, Style }
 import ../cards
+import ../frames { cells, is_shade_of }
 import ../places
 import ../plans
-import ../pole
 import ./messages {
   as_usual, asks_to_stretch, asks_to_widen, basket_refused, basket_replaced, weave_hidden,
 }
-import ./player { Player, listed_keys, one_beat, over_a_beat, ribbon_line_row }
+import ./player { Player, listed_keys, one_beat, over_a_beat, pole_left, ribbon_line_row }
 
 with Fs, Disk, FileInfo, FileControl = FakeDisk.new()
 
@@ -84,9 +84,9 @@ test "the screen warns about the weave just when it has lost a ring's ribbons" {
     if player.beats_said_lost() > 0 { continue }
 
     // These rows are woven in each view.
-    shows_thorns = pole.cells(player.look())[2..7].any(
-      row => row[32..].any(
-        ((_, style)) => pole.is_shade_of(style.color, thorn, player.state.wardrobe)
+    shows_thorns = cells(player.look())[2..7].any(
+      row => row[pole_left..].any(
+        ((_, style)) => is_shade_of(style.color, thorn, player.state.wardrobe)
       )
     )
     expect if shows_thorns { line == as_usual } else { line.ends_with(" to see the weave") }

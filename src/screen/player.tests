@@ -5,6 +5,7 @@ import ../app { Action, App, frame_time }
 import ../cards
 import ../dance { ticks_per_beat }
 import ../dyes { Dye }
+import ../frames { cells, is_shade_of }
 import ../ink
 import ../places
 import ../pole
@@ -137,7 +138,7 @@ pub fn Player.beats_said_lost(edit self) -> Int {
 
 // Checks the colors of the marks below the pole, from left to right.
 pub fn Player.expect_marks(edit self, dyes: [Dye]) {
-  marks = pole.cells(@look())[marks_row][pole_left..].filter(((char, _)) => char is '●' | '◆')
+  marks = cells(@look())[marks_row][pole_left..].filter(((char, _)) => char is '●' | '◆')
   expect marks.map(((_, style)) => style.color) == dyes.map(dye => ink.lit(dye.rgb(), 100))
 }
 
@@ -145,7 +146,7 @@ pub fn Player.expect_marks(edit self, dyes: [Dye]) {
 // many half-rows each. Returns how many crossings that is.
 pub fn Player.checked_crossings(edit self, beat_height: Size, first: Size = 0) -> Int {
   screen = @look()
-  rows = pole.cells(screen)[1..screen.rows - 4]
+  rows = cells(screen)[1..screen.rows - 4]
   dance = @state.dance
   var crossings = 0
   for beat in first..dance.beats.size {
@@ -156,7 +157,7 @@ pub fn Player.checked_crossings(edit self, beat_height: Size, first: Size = 0) -
       column = pole_left + at * pole_columns / places.circumference(dance)
       (char, style) = rows[half_row / 2][column]
       color = if char == '▀' and half_row % 2 == 1 { style.background } else { style.color }
-      expect pole.is_shade_of(color, outer, @state.wardrobe)
+      expect is_shade_of(color, outer, @state.wardrobe)
       crossings += 1
     }
   }
