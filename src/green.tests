@@ -74,16 +74,14 @@ test "of two who pass, the outside dancer is drawn farther from the pole, in eve
   var dance = Dance.new(pairs), passes = 0
   for figure in history.every_change() {
     for _ in 0..places.half_beat { history.step(edit dance, figure) }
-    marks = ground.marks(dance)
-    for outer_cell, outer in marks {
-      for inner_cell, inner in marks {
-        if places.bearing(dance, outer, dance.now) == places.bearing(dance, inner, dance.now)
-            and places.reach(dance, outer, dance.now) > places.reach(dance, inner, dance.now) {
-          pole = ground.center
-          expect pole.distance_squared(outer_cell) > pole.distance_squared(inner_cell)
-          passes += 1
-        }
-      }
+    var from_pole = Map<Dancer, F64>()
+    for cell, dancer in ground.marks(dance) {
+      from_pole[dancer] = ground.center.distance_squared(cell)
+    }
+
+    for (outer, inner) in places.passes_at(dance, dance.now) {
+      expect from_pole.get(outer) is some(far) and from_pole.get(inner) is some(near) and far > near
+      passes += 1
     }
 
     for _ in 0..places.half_beat { history.step(edit dance, figure) }

@@ -1,6 +1,22 @@
 import ./dance as history
 import ./figures { Figure }
 
+// Watches the dancers at one tick, and returns each two who are passing, the outside one first.
+pub fn passes_at(dance: Dance, tick: Size) -> List<(Dancer, Dancer)> {
+  everyone = dancers(dance)
+  var passes = List<(Dancer, Dancer)>()
+  for outer in everyone {
+    for inner in everyone {
+      if bearing(dance, outer, tick) == bearing(dance, inner, tick)
+          and reach(dance, outer, tick) > reach(dance, inner, tick) {
+        passes.push((outer, inner))
+      }
+    }
+  }
+
+  passes
+}
+
 // Watches the dancers, and returns this one's passes, with O for outside and u for inside.
 pub fn watched_passes(dance: Dance, dancer: Dancer) -> Text {
   var passes = ""

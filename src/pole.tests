@@ -52,7 +52,7 @@ test "on the screen, each crossing has the color of the dancer who was outside" 
   screen = cells(drawn(dance, (24, 20), :satin))
   var crossings = 0
   for tick in 0..dance.now {
-    for outer in passing_outside(dance, tick) {
+    for (outer, _) in places.passes_at(dance, tick) {
       (column, half_row) = (places.bearing(dance, outer, tick) / 12, tick / 12)
       (_, style) = screen[half_row / 2][column]
       color = if half_row % 2 == 0 { style.color } else { style.background }
@@ -142,17 +142,6 @@ table thread_for(figure: Figure, ring: Ring) -> Str {
   _             | :thorn => down_left
 }
 
-// Watches the dancers at one tick, and returns those who are passing outside another.
-pub fn passing_outside(dance: Dance, tick: Size) -> List<Dancer> {
-  dancers = places.dancers(dance)
-  dancers.filter(
-    outer => dancers.any(
-      inner => places.bearing(dance, inner, tick) == places.bearing(dance, outer, tick)
-        and places.reach(dance, inner, tick) < places.reach(dance, outer, tick)
-    )
-  )
-}
-
 // Checks the cell of each crossing that hasn't scrolled away, and returns how many there were.
 fn checked_crossings(
   dance: Dance,
@@ -166,7 +155,7 @@ fn checked_crossings(
   for tick in places.half_beat..=dance.now by ticks_per_beat {
     half_row = tick * window.beat_height / ticks_per_beat - window.top
     if half_row < 0 { continue }
-    for outer in passing_outside(dance, tick) {
+    for (outer, _) in places.passes_at(dance, tick) {
       column = places.bearing(dance, outer, tick) * window.columns / places.circumference(dance)
       (char, style) = screen[half_row / 2][window.left + column]
       is_lower = texture is :satin and half_row % 2 == 1
@@ -256,7 +245,7 @@ test "below the pole, the outside dancer of each pass is the one in sight" {
   window = Window.usual(dance, 48, 19)
   marks = cells(drawn(dance, (48, 20), :satin))[19]
   expect marks.count(((char, _)) => char != ' ') == dance.pairs
-  for outer in passing_outside(dance, dance.now) {
+  for (outer, _) in places.passes_at(dance, dance.now) {
     at = places.bearing(dance, outer, dance.now)
     (char, style) = marks[window.left + at * window.columns / places.circumference(dance)]
     expect "{char}" == ink.mark(outer.ring) and is_shade_of(style.color, outer)

@@ -8,7 +8,6 @@ import ../dyes { Dye }
 import ../frames { cells, is_shade_of }
 import ../ink
 import ../places
-import ../pole
 import ../view
 
 pub const up_arrow = "\x1b[A"
@@ -152,7 +151,7 @@ pub fn Player.checked_crossings(edit self, beat_height: Size, first: Size = 0) -
   for beat in first..dance.beats.size {
     tick = beat * ticks_per_beat + places.half_beat
     half_row = (beat - first) * beat_height + beat_height / 2
-    for outer in pole.passing_outside(dance, tick) {
+    for (outer, _) in places.passes_at(dance, tick) {
       at = places.bearing(dance, outer, tick)
       column = pole_left + at * pole_columns / places.circumference(dance)
       (char, style) = rows[half_row / 2][column]
