@@ -1,4 +1,4 @@
-// The ticket's may.txt.
+// The example card in README.md, which many tests dance.
 pub const may = """
   # May morning
   pairs 4

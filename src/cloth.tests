@@ -1,4 +1,4 @@
-import ./dance as history
+import ./dance { danced }
 import ./figures { Figure }
 
 type FewPairs = Size where 1 <= it <= 5
@@ -31,7 +31,7 @@ test "every woven point shows the ribbon that a watcher of the dancers would put
   pairs: FewPairs,
   figures: FewFigures,
 ) {
-  dance = history.danced(pairs, figures)
+  dance = danced(pairs, figures)
   for depth in 0..=dance.now by 7 {
     for at in 0..circumference(dance) by 11 {
       covering = places.dancers(dance)
@@ -58,8 +58,8 @@ test "dancing on leaves the cloth as it was, above the last two beats" (
   first: FewFigures,
   later: FewFigures,
 ) {
-  before = history.danced(pairs, first)
-  after = history.danced(pairs, first + later)
+  before = danced(pairs, first)
+  after = danced(pairs, first + later)
   for depth in 0..max(before.now - 2 * ticks_per_beat, 0) by 7 {
     for at in 0..circumference(before) by 11 {
       expect strand_at(after, depth, at) == strand_at(before, depth, at)
@@ -68,7 +68,7 @@ test "dancing on leaves the cloth as it was, above the last two beats" (
 }
 
 test "below the weaving, each ribbon hangs down to its own dancer" {
-  dance = history.danced(each(3, 4), [:over_one, :roses_stand, :basket])
+  dance = danced(each(3, 4), [:over_one, :roses_stand, :basket])
   for dancer in places.dancers(dance) {
     at = bearing(dance, dancer, dance.now)
     expect strand_at(dance, dance.now + 500, at) == Strand { dancer, across: 0, dip: 0 }

@@ -1,5 +1,5 @@
 // Dances one tick of the figure, or of over two if the figure doesn't suit this many pairs.
-pub fn step(edit dance: Dance, figure: Figure) {
+pub fn dance_a_tick(edit dance: Dance, figure: Figure) {
   dance.step_forward(if figure.suits(dance.pairs) { figure } else { :over_two })
 }
 
@@ -7,7 +7,7 @@ pub fn step(edit dance: Dance, figure: Figure) {
 pub fn danced(pairs: Pairs, figures: [Figure]) -> Dance {
   var dance = Dance.new(pairs)
   for figure in figures {
-    for _ in 0..ticks_per_beat { step(edit dance, figure) }
+    for _ in 0..ticks_per_beat { dance_a_tick(edit dance, figure) }
   }
 
   dance

@@ -1,4 +1,4 @@
-import ./dance as history { ticks_per_beat }
+import ./dance { dance_a_tick, danced, every_change, ticks_per_beat }
 import ./figures { Figure }
 import ./frames
 
@@ -36,7 +36,7 @@ test "roses circle counterclockwise and thorns clockwise" {
 
 test "at a pass, every dancer is in sight, and the outside ring is drawn farther out" {
   (figure, beat) = (each(Figure.all.filter(figure => figure != :basket)), each(0..4))
-  var dance = history.danced(6, List.filled(beat, figure))
+  var dance = danced(6, List.filled(beat, figure))
   for _ in 0..places.half_beat { dance.step_forward(figure) }
 
   (roses, thorns) = (distances(dance, '●'), distances(dance, '◆'))
@@ -54,9 +54,9 @@ test "at every tick, each dancer has a cell of their own, at or beside where the
   (across, down, pairs) = each(roomy_dances)
   ground = Ground.new(across, down)
   var dance = Dance.new(pairs)
-  for figure in history.every_change() {
+  for figure in every_change() {
     for _ in 0..ticks_per_beat {
-      history.step(edit dance, figure)
+      dance_a_tick(edit dance, figure)
       marks = ground.marks(dance)
       expect marks.size == 2 * pairs and Set.of(marks.values()).size == 2 * pairs
       for cell, dancer in marks {
@@ -72,8 +72,8 @@ test "of two who pass, the outside dancer is drawn farther from the pole, in eve
   pairs = each(1..=24)
   ground = Ground.new(columns, rows)
   var dance = Dance.new(pairs), passes = 0
-  for figure in history.every_change() {
-    for _ in 0..places.half_beat { history.step(edit dance, figure) }
+  for figure in every_change() {
+    for _ in 0..places.half_beat { dance_a_tick(edit dance, figure) }
     var from_pole = Map<Dancer, F64>()
     for cell, dancer in ground.marks(dance) {
       from_pole[dancer] = ground.center.distance_squared(cell)
@@ -84,7 +84,7 @@ test "of two who pass, the outside dancer is drawn farther from the pole, in eve
       passes += 1
     }
 
-    for _ in 0..places.half_beat { history.step(edit dance, figure) }
+    for _ in 0..places.half_beat { dance_a_tick(edit dance, figure) }
   }
 
   expect passes == pairs * dance.beats.size
@@ -113,7 +113,7 @@ test "a ring that stands isn't jostled by the other" {
 }
 
 test "each dancer is drawn in their own color, in the direction of their bearing" {
-  var dance = history.danced(each(1, 5, 12, 24), [:over_two, :thorns_stand, :basket])
+  var dance = danced(each(1, 5, 12, 24), [:over_two, :thorns_stand, :basket])
   for _ in 0..each(0, 12, 24, 37) { dance.step_forward(:over_one) }
   var frame = Frame.new((columns, rows))
   draw(edit frame, dance, Wardrobe.new(), places.dancer_at(0))

@@ -1,4 +1,4 @@
-import ./dance as history
+import ./dance { danced }
 import ./figures { Figure }
 
 // Watches the dancers at one tick, and returns each two who are passing, the outside one first.
@@ -44,21 +44,21 @@ pub table expected_passes(figure: Figure, ring: Ring) -> Str {
 
 test "every dancer is seen to pass as the figure says, with an odd or even number of pairs" {
   figure = each(Figure.all.filter(figure => figure != :basket))
-  dance = history.danced(each(1, 2, 3, 6), List.filled(8, figure))
+  dance = danced(each(1, 2, 3, 6), List.filled(8, figure))
   for dancer in dancers(dance) {
     expect watched_passes(dance, dancer) == expected_passes(figure, dancer.ring)
   }
 }
 
 test "in the basket, a couple of thorns goes over and under the same roses" {
-  dance = history.danced(4, List.filled(8, Figure.basket))
+  dance = danced(4, List.filled(8, Figure.basket))
   expect watched_passes(dance, Dancer { ring: :thorn, number: 0 }) == "uOOuuOOu"
   expect watched_passes(dance, Dancer { ring: :thorn, number: 1 }) == "uuOOuuOO"
 }
 
 test "a ring that stands stays where it is, while the other laps it" {
   (figure, ring) = each((Figure.roses_stand, Ring.rose), (Figure.thorns_stand, Ring.thorn))
-  dance = history.danced(3, List.filled(3, figure))
+  dance = danced(3, List.filled(3, figure))
   for dancer in dancers(dance) {
     start = bearing(dance, dancer, 0)
     expect bearing(dance, dancer, dance.now) == start
@@ -70,7 +70,7 @@ test "a ring that stands stays where it is, while the other laps it" {
 }
 
 test "the rings start evenly spread, and set off in opposite directions" {
-  dance = history.danced(2, [:over_one])
+  dance = danced(2, [:over_one])
   expect dancers(dance).map(dancer => bearing(dance, dancer, 0)) == [24, 72, 120, 168]
   expect dancers(dance).map(dancer => bearing(dance, dancer, 10)) == [34, 62, 130, 158]
 }

@@ -1,4 +1,4 @@
-import ./dance as history { Pairs }
+import ./dance { Pairs, dance_a_tick, danced, every_change }
 import ./figures { Figure, Ring }
 import ./frames { cells, is_shade_of }
 
@@ -20,7 +20,7 @@ test "before a dance, the ribbons hang straight down to their dancers, in the mi
 }
 
 test "over one, under one makes bands of each ring, which run on across the edges" {
-  picture = sketch(history.danced(2, List.filled(4, Figure.over_one)), (16, 15))
+  picture = sketch(danced(2, List.filled(4, Figure.over_one)), (16, 15))
   expect picture.lines()[4..8].join("\n") == """
     tRRRRRtttRRRRRtt
     tRRRRRRRtRRRRRRR
@@ -30,25 +30,25 @@ test "over one, under one makes bands of each ring, which run on across the edge
 }
 
 test "the ribbons of a ring that stands run straight down" {
-  picture = sketch(history.danced(2, List.filled(4, Figure.roses_stand)), (16, 15))
+  picture = sketch(danced(2, List.filled(4, Figure.roses_stand)), (16, 15))
   woven = picture.lines()[..8].join("")
   expect woven.contains("│") and woven.contains("t") and not woven.contains("R")
 }
 
 test "a long dance scrolls, and keeps the weaving and the loose ends in sight" {
-  picture = sketch(history.danced(6, List.filled(101, Figure.over_two)), (48, 21))
+  picture = sketch(danced(6, List.filled(101, Figure.over_two)), (48, 21))
   for row, line in picture.lines()[..20] { expect line.contains("│") == (row >= 15) }
 }
 
 test "a pole of one row shows the latest beat, and not just loose ribbons" {
-  dance = history.danced(6, List.filled(each(1, 2, 9), Figure.barbers_pole))
+  dance = danced(6, List.filled(each(1, 2, 9), Figure.barbers_pole))
   picture = sketch(dance, (48, 2), each(Scale.all))
   expect picture.lines()[0].contains("R") and not picture.contains("│")
 }
 
 test "on the screen, each crossing has the color of the dancer who was outside" {
   // At this size a place is 4 columns wide, and a beat is 4 half-rows tall.
-  dance = history.danced(3, [each(Figure.all), each(Figure.all), :over_one, :roses_stand])
+  dance = danced(3, [each(Figure.all), each(Figure.all), :over_one, :roses_stand])
   screen = cells(drawn(dance, (24, 20), :satin))
   var crossings = 0
   for tick in 0..dance.now {
@@ -86,7 +86,7 @@ const sizes: List<(Int, Int)> = [(13, 5), (31, 8), (48, 20), (53, 11), (97, 30)]
 fn medley(pairs: Pairs, ticks: Size) -> Dance {
   var dance = Dance.new(pairs)
   for tick in 0..ticks {
-    history.step(edit dance, Figure.all[tick / 100 % Figure.all.size])
+    dance_a_tick(edit dance, Figure.all[tick / 100 % Figure.all.size])
   }
 
   dance
@@ -176,9 +176,9 @@ fn checked_crossings(
 test "each crossing shows the outside ribbon, in both textures, before and after the pole scrolls" {
   (size, texture, pairs) = (each(sizes), each(Texture.all), each(1, 2, 3, 6))
   var dance = Dance.new(pairs)
-  for figure in history.every_change() {
+  for figure in every_change() {
     // This is out of step with the beat, so the picture is seen at every stage of a pass.
-    for _ in 0..ticks_per_beat + 1 { history.step(edit dance, figure) }
+    for _ in 0..ticks_per_beat + 1 { dance_a_tick(edit dance, figure) }
     expect checked_crossings(dance, size, texture) >= pairs
   }
 
@@ -198,9 +198,9 @@ test "squeezed, every crossing is in sight, or as many of the latest as there's 
   (size, texture, pairs) = (each(sizes), each(Texture.all), each(1, 2, 6))
   most_beats = if texture is :satin { 2 * (size.1 - 1) } else { size.1 - 1 }
   var dance = Dance.new(pairs)
-  for figure in history.every_change()[..most_beats + 3] {
+  for figure in every_change()[..most_beats + 3] {
     // This is out of step with the beat, so the picture is seen at every stage of a pass.
-    for _ in 0..ticks_per_beat + 1 { history.step(edit dance, figure) }
+    for _ in 0..ticks_per_beat + 1 { dance_a_tick(edit dance, figure) }
     still_to_meet = if 0 < dance.now % ticks_per_beat < places.half_beat { 1 } else { 0 }
     beats_met = min(dance.beats.size, most_beats) - still_to_meet
     expect checked_crossings(dance, size, texture, :squeezed) == beats_met * pairs
@@ -263,7 +263,7 @@ test "at every tick, each ribbon is painted all the way from the weaving down to
   var dance = Dance.new(pairs)
   for figure in [Figure.over_one, :roses_stand, :basket, :thorns_stand] {
     for _ in 0..ticks_per_beat {
-      history.step(edit dance, figure)
+      dance_a_tick(edit dance, figure)
       expect_loose_ribbons(dance, size, texture)
     }
   }

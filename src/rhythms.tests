@@ -4,10 +4,12 @@ import ./app { App }
 data Spell { called: Figure, is_backward: Bool, ticks: u8 }
 
 type Spells = List<Spell> where it.size <= 10
-type FewPairs = Size where 1 <= it <= 6
 
-// Plays the spells a tick at a time. Also returns the figure that each beat should have.
-fn played(pairs: FewPairs, spells: [Spell]) -> (Dance, List<Figure>) {
+// The pairs that can be left once some of the starting six have gone.
+type RemainingPairs = Size where 1 <= it <= 6
+
+// Dances the spells a tick at a time. Also returns the figure that each beat should have.
+fn dance_spells(pairs: RemainingPairs, spells: [Spell]) -> (Dance, List<Figure>) {
   var app = App.new(), figures = List<Figure>(), now = 0, called = Figure.over_one
   while app.dance.pairs > pairs { app.act(:remove_pair) }
   while app.pace is not :stately { app.act(:slower) }
@@ -28,14 +30,14 @@ fn played(pairs: FewPairs, spells: [Spell]) -> (Dance, List<Figure>) {
   (app.dance, figures)
 }
 
-fn expected_pass(figure: Figure, pairs: FewPairs, dancer: Dancer, beat: Size) -> u8 {
+fn expected_pass(figure: Figure, pairs: RemainingPairs, dancer: Dancer, beat: Size) -> u8 {
   rose = if dancer.ring is :rose { dancer.number } else { (dancer.number - beat).floor_mod(pairs) }
   head_start = if figure is :basket { rose % 2 } else { 0 }
   places.expected_passes(figure, dancer.ring)[(beat + head_start) % 8]
 }
 
-fn expect_passes_as_called(pairs: FewPairs, spells: [Spell]) {
-  (dance, figures) = played(pairs, spells)
+fn expect_passes_as_called(pairs: RemainingPairs, spells: [Spell]) {
+  (dance, figures) = dance_spells(pairs, spells)
   for dancer in places.dancers(dance) {
     expected = List.filled_by(
       (dance.now + half_beat) / ticks_per_beat,
@@ -46,7 +48,7 @@ fn expect_passes_as_called(pairs: FewPairs, spells: [Spell]) {
 }
 
 test "dancers are seen to pass as was called, whatever was danced and unwound" (
-  pairs: FewPairs,
+  pairs: RemainingPairs,
   spells: Spells,
 ) {
   expect_passes_as_called(pairs, spells)
