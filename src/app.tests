@@ -4,6 +4,15 @@ fn App.wait(edit self, frames: Size) {
   for _ in 0..frames { @advance() }
 }
 
+// Each step is an action, and then some frames. With shorter waits, more actions fall within a beat
+// or a card.
+fn App.take_steps(edit self, steps: [(Action, u8)], frames_below: Size = 256) {
+  for (action, frames) in steps {
+    @act(action)
+    @wait(Int(frames) % frames_below)
+  }
+}
+
 test "the dancers wait until they're started, and stop when they're paused" {
   var app = App.new()
   app.wait(5)
@@ -57,10 +66,7 @@ test "pairs come and go only while nothing is woven" {
 
 test "whatever was done, unwinding ends at rest on a bare pole" (steps: List<(Action, u8)>) {
   var app = App.new()
-  for (action, frames) in steps {
-    app.act(action)
-    app.wait(frames)
-  }
+  app.take_steps(steps)
 
   pairs = app.dance.pairs
   if app.dance.has_begun() {
@@ -87,10 +93,7 @@ test "picking goes by where the dancers stand now, and visits each of them" {
 
 test "the arrows pick the next ribbon along, at any moment of a dance" (steps: List<(Action, u8)>) {
   var app = App.new()
-  for (action, frames) in steps {
-    app.act(action)
-    app.wait(frames % 20)
-  }
+  app.take_steps(steps, frames_below: 20)
 
   from = app.picked
   app.act(:pick(:next))
@@ -117,14 +120,10 @@ test "a dye can be given to a whole ring" {
 }
 
 // Starts with or without a card, and takes the steps. Returns none if they leave nothing woven.
-fn played(steps: [(Action, u8)]) -> App? {
+fn woven_by(steps: [(Action, u8)]) -> App? {
   var app = each(App.new(), App.following(cards.parse(cards.may)))
   app.act(:start_or_pause)
-  for (action, frames) in steps {
-    app.act(action)
-    app.wait(frames % 40)
-  }
-
+  app.take_steps(steps, frames_below: 40)
   if app.dance.has_begun() { app } else { none }
 }
 
@@ -141,7 +140,7 @@ fn App.dance_to_the_end(edit self) {
 }
 
 test "whatever was done, an encore gives the same pole" (steps: List<(Action, u8)>) {
-  before = played(steps) else return
+  before = woven_by(steps) else return
   var app = copy before
   app.act(:encore)
   app.dance_to_the_end()
@@ -161,7 +160,7 @@ test "an encore may be larger than a card's file" {
 }
 
 test "whatever was done, its card opens and gives the same pole" (steps: List<(Action, u8)>) {
-  before = played(steps) else return
+  before = woven_by(steps) else return
   var app = App.following(cards.parse(before.woven_card().file_text() else panic("it fits a file")))
   app.dance_to_the_end()
   expect app.dance == before.finished_dance()
