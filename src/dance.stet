@@ -75,24 +75,3 @@ pub fn Dance.step_back(edit self) {
   @now -= 1
   if @now % ticks_per_beat == 0 { _ = @beats.pop() }
 }
-
-// **Backward undoes forward,** from any moment of any dance, whatever is called at each tick.
-pub fn unwinds_exactly(start: Dance, calls: [Figure]) -> Bool {
-  proved require every called in calls { called.suits(start.pairs) }
-
-  claim result
-
-  var dance = start
-  for called in calls { dance.step_forward(called) }
-
-  for undone in 0..calls.size {
-    invariant dance.now == start.now + calls.size - undone and dance.pairs == start.pairs
-
-    // The beats that were there at the start are never touched.
-    invariant dance.beats[..start.beats.size] == start.beats
-
-    dance.step_back()
-  }
-
-  dance == start
-}

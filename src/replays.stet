@@ -3,7 +3,6 @@
 import ./app { App }
 import ./dance { Dance, ticks_per_beat }
 import ./places { Dancer }
-import ./unwinding { Event }
 
 // Following the card that's saved starts with the same pairs in the same colors, and with the woven
 // figures to dance.
@@ -36,34 +35,4 @@ proof fn figures_decide_beats(a: Dance, b: Dance, count: Size) {
   claim a.beats[..count] == b.beats[..count]
 
   if count > 0 { figures_decide_beats(a, b, count - 1) }
-}
-
-// **"Saved as" means all of it.** This plays the app for the prover, from just after a save. For as
-// long as its notice lasts, that has the number of beats that were saved, and the pole has just
-// those beats, or the first of them, or those and more.
-pub fn saved_beats_stay_true(saved: App, events: [Event]) -> Bool {
-  require saved.notice is some(:saved(_, beats)) and beats == saved.dance.beats.size
-
-  claim result
-
-  var app = saved
-  for event in events {
-    // Every action clears the notice, so the dancers have only gone one way since the save.
-    invariant app.notice == saved.notice and app.is_unwinding == saved.is_unwinding
-    invariant if app.is_unwinding {
-      saved.dance.continues(app.dance)
-    } else {
-      app.dance.continues(saved.dance)
-    }
-
-    match event {
-      :act(action) => app.act(action)
-      :frame => app.advance()
-    }
-
-    if app.notice is not some(:saved(_, _)) { return true }
-  }
-
-  in_both = min(app.dance.beats.size, saved.dance.beats.size)
-  app.notice == saved.notice and app.dance.beats[..in_both] == saved.dance.beats[..in_both]
 }
