@@ -88,8 +88,8 @@ fn Draft.add_line(edit self, keyword: Str, values: [[u8]]) {
 
 fn Draft.add_figure(edit self, values: [[u8]]) {
   [key, "for", count] = values else fail Fault.bad_figure
-  figure =
-    Figure.all.first_where(each => key == "{each.key()}".bytes) else fail Fault.unknown_figure
+  [digit] = key else fail Fault.unknown_figure
+  figure = Figure.from_key(Char(digit)) else fail Fault.unknown_figure
   beats = count.parse_size_clamped() else fail Fault.bad_figure
   if beats == 0 { fail Fault.no_beats }
   if beats > most_beats - @figures.size { fail Fault.too_many_beats }

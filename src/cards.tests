@@ -54,6 +54,10 @@ const bad_cards: List<(Text, Fault, Int?)> = [
   ("thorns sky / thorns sky", :repeated, 2),
   ("figure 8 for 1", :unknown_figure, 1),
   ("figure 0 for 1", :unknown_figure, 1),
+  ("figure 01 for 1", :unknown_figure, 1),
+  ("figure 12 for 1", :unknown_figure, 1),
+  ("figure +1 for 1", :unknown_figure, 1),
+  ("figure ² for 1", :unknown_figure, 1),
   ("figure 1 for 0", :no_beats, 1),
   ("figure 1 for -1", :bad_figure, 1),
   ("figure 1 for", :bad_figure, 1),

@@ -17,6 +17,11 @@ pub table Figure | title: Str              | standing: Ring? {
 // Returns the digit that calls the figure, and that stands for it on a card.
 pub fn Figure.key(self) -> Int { Int(self) + 1 }
 
+pub fn Figure.from_key(char: Char) -> Figure? {
+  digit = try char.to_digit(10)
+  Figure.all.first_where(figure => figure.key() == digit)
+}
+
 // Returns whether this many pairs can dance the figure. The basket leaves nobody out of a couple.
 pub fn Figure.suits(self, pairs: Size) -> Bool { self is not :basket or pairs % 2 == 0 }
 

@@ -91,10 +91,9 @@ fn handle_keys(edit state: App) {
   })
 }
 
-// The figures are numbered from 1.
 fn figure_call(key: Key) -> Action? {
   :char(char) = key else return none
-  :call(try Figure.all.get(Int(try char.to_digit(10)) - 1))
+  :call(try Figure.from_key(char))
 }
 
 fn status_line(state: App, pole_room: Size) {

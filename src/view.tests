@@ -60,7 +60,7 @@ test "each key does what it's listed for, before a dance and during one" {
 
 test "a digit with no figure does nothing" {
   var player = Player.new()
-  _ = player.play(each("0", "8", "9"))
+  _ = player.play(each("0", "8", "9", "²", "２"))
   expect player.state.plan == :called(:over_one)
 }
 
