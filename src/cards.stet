@@ -19,17 +19,17 @@ pub data Card {
   figures: Figures,
 }
 
-pub table Fault  | message: Str {
+pub table Fault  | message: Text {
   unknown_line   | "expected pairs, roses, thorns or figure"
   repeated       | "pairs, roses and thorns come once each at most"
   after_figures  | "pairs, roses and thorns come before the figures"
-  bad_pairs      | "expected a number of pairs from 1 to 1,000"
+  bad_pairs      | "expected a number of pairs from 1 to {most_pairs.with_commas()}"
   no_dyes        | "expected at least one color"
   unknown_dye    | "there's no such color"
   bad_figure     | "expected a line such as: figure 1 for 4"
-  unknown_figure | "a figure's key is from 1 to 7"
+  unknown_figure | "a figure's key is from 1 to {Figure.all.size}"
   no_beats       | "a figure needs at least one beat"
-  too_many_beats | "a card has at most 100,000 beats in all"
+  too_many_beats | "a card has at most {most_beats.with_commas()} beats in all"
   odd_basket     | "the basket needs an even number of pairs"
   no_figures     | "a card needs at least one figure"
 }
