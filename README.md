@@ -1,40 +1,56 @@
 # Maypole Ribbon Weaver
 
-Two rings of dancers circle a maypole, the roses (●) counterclockwise and the thorns (◆) clockwise. The left of the terminal shows them from above. The right shows the pole unrolled flat, where their ribbons plait downward as they pass.
+This is a toy for the terminal, for anyone who has enjoyed a maypole dance and wondered how the pattern comes about. You call the figures and choose the colors, and watch the ribbons plait down the pole.
+
+Two rings of dancers circle the pole, the roses (●) counterclockwise and the thorns (◆) clockwise. The left of the screen shows them from above. The right shows the pole unrolled flat, with a mark below it for each dancer. Whenever two dancers pass, their ribbons cross, and the outside dancer's lies on top.
+
+## Your first dance
+Build the program and start it from this folder. It looks best in a window of 80 by 24 or larger, with 256 colors or more.
 
     stet build
     tmp/main
-    tmp/main may.txt    # follows a dance card
 
-It looks best at 80 by 24 or larger, with 256 colors or more. For a first dance, press space, then `2`, then `3`, and then `r` to watch it all come undone.
+Press space to set the dancers going. Press `2` and then `3` to change the weave, and `r` to watch it all come undone. Press `q` to quit.
 
+To watch a dance that's already planned, open the example that's in this folder, and press space.
+
+    tmp/main may.txt
+
+## The words that it uses
+- A **pair** is one rose and one thorn. There are six pairs to begin with.
+- A **beat** is one step of the dance, in which every dancer passes one of the other ring. It adds one row of crossings to the pole.
+- A **figure** is a way to dance. It says who moves, and who takes the outside on each beat.
+- A **card** is a text file that plans a dance, as may.txt does.
+- **Satin** and **threads** are the two textures that the pole is drawn in. Satin is made of shaded blocks of color. Threads are lines that run along each ribbon, and can be read without color. The program starts in satin, unless the terminal has fewer than 256 colors or NO_COLOR is set.
+
+## Keys and figures
 | Key | What it does |
 |-|-|
 | space | Dance, or pause |
-| `r` | Reverse, which unwinds the plait. Again to go forward |
+| `r` | Reverse, which unwinds the plait. Press it again to go forward |
 | `.` | Dance to the end of one beat, and pause |
-| ↑ ↓ | Faster, slower |
-| `+` `-` | Add or remove a pair of dancers, before a dance |
+| ↑ ↓ | Go faster or slower |
+| `+` `-` | Add or remove a pair, before a dance. `=` works as `+` |
 | `n` | Clear the pole for a new dance |
-| `e` | Encore: clear the pole, and follow a card of what was woven |
+| `e` | Give an encore: clear the pole, and follow a card of what was woven |
 | `s` | Save what's woven as a card |
-| `1` to `7` | Call a figure, which starts on the next beat and sets any card aside |
+| `1` to `7` | Call a figure, which starts on the next beat |
 | ← → | Pick a ribbon |
-| `c` `C` | Give it the next or the previous color |
+| `c` `C` | Give that ribbon the next or the previous color |
 | `a` | Give its color to all of its ring |
-| `p` | Next palette |
-| `t` | Switch between satin and threads. Threads can be read without color |
-| `v` | Squeeze the pole to see the whole weave. Again to stretch it back |
+| `p` | Dress everyone in the next palette of colors |
+| `t` | Switch between satin and threads |
+| `v` | Squeeze the pole to see the whole weave. Press it again to stretch it back |
 | `q` | Quit |
 
 | Figure | How it's danced |
 |-|-|
-| 1 Over one, under one | The plain weave |
-| 2 Over two, under two | A herringbone |
+| 1 Over one, under one | This makes the plain weave |
+| 2 Over two, under two | This makes a herringbone |
 | 3 Roses stand still | The thorns weave in and out of them, and the roses' ribbons run straight down |
-| 4 Thorns stand still | The other way around |
+| 4 Thorns stand still | The roses weave in and out of them, and the thorns' ribbons run straight down |
 | 5 Over three, under one | The roses go over three, so their ribbons cover most of the pole |
-| 6 Basket, in couples | Over two and under two, with each couple taking the same path |
+| 6 Basket, in couples | Neighbors in a ring form couples, who take the same path over two and under two |
 | 7 Barber's pole | The roses stay outside, and wrap the pole in a spiral |
 
 The basket is danced in couples, so it takes an even number of pairs. With an odd number, `6` is refused. If the basket is called and you add or remove a pair, the figure becomes over two, under two.
@@ -42,18 +58,20 @@ The basket is danced in couples, so it takes an even number of pairs. With an od
 ## Seeing the whole pole
 The pole scrolls as the weave grows. `v` shortens the beats to bring all of it into sight, and keeps it fitted as you dance, unwind or resize the window. It works at any time, and lasts through `n` and `e`.
 
-A beat needs half a row in satin, or a row in threads, to show its crossings. So at 80 by 24 the pole holds 38 beats in satin and 19 in threads. Of a longer dance you see the latest ones, and a taller window shows more. At half a row, only the crossings show and nothing between them, so the barber's pole hides the thorns' ribbons.
+A beat needs half a row in satin, or a row in threads, to show its crossings. So at 80 by 24 the pole holds 38 beats in satin and 19 in threads. Of a longer dance you see the latest ones, and a taller window shows more.
 
-A hint below the marks says what's missing, in place of the palette's name. It's the first of these that applies.
+With half a row for each beat, or two columns for each pair, the crossings fill the pole and nothing shows between them. The plain weave then looks like stripes, and the barber's pole hides the thorns' ribbons. At 80 by 24, each pair has two columns when there are 17 to 24 pairs. Until such a dance begins, the status line at the top asks you to widen the window, though you can still dance.
+
+Once something is woven, a hint below the marks says what's missing, in place of the palette's name. It's the first of these that applies.
 
 | Hint | When |
 |-|-|
 | 12 beats out of sight | The squeezed view leaves out that many of the earliest beats |
 | stretch to see the weave | Beats are half a row tall, and each pair has at least three columns |
-| widen to see the weave | Something is woven, and each pair has just two columns, in either view |
+| widen to see the weave | Each pair has just two columns, whether or not the pole is squeezed |
 
 ## Dance cards
-A card is a text file that plans a dance. Give its name to the program, and press space.
+This is may.txt. It has four pairs dance the plain weave for four beats, and then the basket for eight.
 
     # May morning
     pairs 4
@@ -70,14 +88,18 @@ A card is a text file that plans a dance. Give its name to the program, and pres
 
 The dancers follow the card, also after unwinding or `n`, and stop at its end. Call a figure to set it aside and go on by hand. `+` and `-` keep the card, whose baskets are over two while the pairs are odd.
 
-`s` saves the pairs, their colors and the woven beats as maypole-1.txt in the current folder, or the next number that's free. `e` dances them again without a file. For both, a beat that's under way counts whole.
+`s` saves the pairs, their colors and the woven beats as maypole-1.txt in the current folder, or with the next number that's free. `e` starts them over without a file. For both, a beat that's under way counts whole.
 
 If the dancers go on past what you saved, "Saved as maypole-1.txt." becomes "Saved only 3 of 4 beats as maypole-1.txt." Press `s` again to save it all. A dance with too many pairs or beats for a file isn't saved, and the status line says which.
 
-## How many dancers fit
-At 80 by 24, every dancer is in sight in the view from above with up to 24 pairs, which is also as many as the pole can show. At 60 by 20 that holds with up to 16 pairs. Dancers who are less than a cell apart are drawn side by side. In a larger crowd there may be no free cell nearby, and then one drops out of sight for a moment. That starts at about 50 pairs at 80 by 24, and 19 at 60 by 20.
-
-With only two columns for each pair, as with 17 to 24 pairs at 80 by 24, the crossings fill the pole and nothing shows between them. The plain weave then looks like stripes, and the barber's pole hides the thorns' ribbons altogether. So while nothing is woven, the status line asks you to widen the window. You can still dance, and then the hint below the marks asks instead.
+## Limits
+- `n` and `q` drop an unsaved dance without asking, and `e` partway through a card drops the rest of the card.
+- A card that's cut short can open as a shorter dance, and a card can't be piped to standard input.
+- In satin, a slow connection slows the dancers.
+- With 16 colors, several dyes look alike, such as scarlet, coral and pink.
+- In a small window, a message can be cut short, even a saved file's name, and a dancer can cover part of a label.
+- The pole needs a column for each ribbon, so at 80 by 24 it can show up to 24 pairs. With more, it asks for a wider window.
+- In the view from above, dancers who are less than a cell apart are drawn side by side. Everyone is in sight with up to 24 pairs at 80 by 24, or 16 at 60 by 20. From about 50 and 19 pairs at those sizes, a dancer can drop out of sight for a moment.
 
 ## What's proved
 These hold for any number of pairs and any sequence of figures, including after unwinding.

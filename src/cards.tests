@@ -8,6 +8,10 @@ pub const may = """
   figure 6 for 8
   """
 
+const may_file: [u8] = embed "../may.txt"
+
+expect may_file == "{may}\n".bytes
+
 // Reads a card whose lines are parted by slashes.
 pub fn card_of(lines: Str) -> Card { parse(lines.replace(" / ", "\n")) }
 
