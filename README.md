@@ -102,75 +102,81 @@ If the dancers go on past what you saved, "Saved as maypole-1.txt." becomes "Sav
 - In the view from above, dancers who are less than a cell apart are drawn side by side. Everyone is in sight with up to 24 pairs at 80 by 24, or 16 at 60 by 20. From about 50 and 19 pairs at those sizes, a dancer can drop out of sight for a moment.
 
 ## What's proved
-These hold for any number of pairs and any sequence of figures, including after unwinding.
+`stet prove` shows that everything in this section holds for any number of pairs and any sequence of figures, including after unwinding. The proofs cover the dance, where each dancer is, and which ribbon belongs at each spot on the pole. **They stop short of the screen.** What's said here about the pole's cells needs a column for each ribbon.
 
-The proofs cover the dance, where each dancer is, and which ribbon belongs at each spot on the pole. **They stop short of the screen.** Painting the pole and the view from above, the words of the status line and the hints, and which key does what are only tested. What's said here about the screen's cells needs a column for each ribbon, which is up to 24 pairs at 80 by 24.
-
-**Outside is on top** (src/cloth.stet, src/pole.stet)
+**Outside is on top** (src/cloth.stet, src/proofs/pole.stet)
 - Where two dancers passed, the ribbon of the one who was farther from the pole is on top, all across the crossing.
-- The cell where they passed is given that ribbon, in both textures and both views, however far the pole has scrolled.
+- The cell where they passed is given that ribbon, in both textures, squeezed or not, however far the pole has scrolled.
 
 **Nobody collides** (src/places.stet)
 - There are three lanes: inside, middle and outside. Two dancers who pass are in different ones, and nobody jumps, even at a change of figure.
 
-**No ribbon breaks** (src/cloth.stet, src/pole.stet)
-- Each ribbon follows its dancer. It's only covered by the ribbon of a dancer who passes outside them, and it comes out again between any two crossings.
-- Less is proved of the screen: in every row, the cell on a dancer's path is given their ribbon or one of the other ring. So a ribbon that keeps going under can vanish when the pole is narrow or squeezed. That a loose ribbon is only hidden by a dancer close by is only tested.
-- The screen's columns fit the window and go exactly once around the pole, in even steps. A ribbon that leaves one edge carries on from the other.
+**No ribbon breaks** (src/cloth.stet, src/proofs/pole.stet, src/proofs/layout.stet)
+- Each ribbon follows its dancer. In the weave, it's only covered by the ribbon of a dancer who passes outside them, and it comes out again between any two crossings.
+- In every row, the cell on a dancer's path is given their ribbon or one of the other ring. That still lets a ribbon that keeps going under vanish when the pole is narrow or squeezed.
+- The pole's columns fit the window and go exactly once around it, in even steps. A ribbon that leaves one edge carries on from the other.
 
-**Backward undoes forward** (src/dance.stet, src/unwinding.stet)
+**Backward undoes forward** (src/plays.stet)
 - Dance for a while with any figures, reverse, and unwind for as long at the same pace. The dance is then exactly as it was, unless a card's end stopped it on the way.
-- However you pause, reverse, call figures or change the pace, the dance is the same whenever it's back at the same moment. That lasts until you unwind past that moment, or press `n` or `e`.
+- However you pause, reverse, call figures or change the pace, the dance is the same whenever it's back at the same moment. That lasts until you unwind past that moment, start anew or give an encore.
 
 **What's woven stays woven** (src/app.stet, src/cloth.stet)
-- Dancing on only adds to the dance, and unwinding only takes from its end. Once it has begun, nothing else changes it or its number of pairs, except `n` and `e`.
+- Dancing on only adds to the dance, and unwinding only takes from its end. Once it has begun, nothing else changes it or its number of pairs, except starting anew or an encore.
 - Dancing on never changes which ribbon is on top where two dancers passed, or anything in the weave above the last two beats.
 
 **A figure is what it's called** (src/rhythms.stet, src/dance.stet, src/app.stet)
 - Each new beat has the figure that was called last, or the card's, and in it every dancer passes one of the other ring.
-- However you press the keys, the basket is never danced with an odd number of pairs. If a pair joins or leaves and makes it odd, over two takes the basket's place.
-- For as long as a figure lasts, every dancer of both rings goes over and under as the table above says.
+- The basket is never danced with an odd number of pairs. If a pair joins or leaves and makes it odd, over two takes the basket's place.
+- For as long as a figure lasts, every dancer of both rings goes over and under as the table of figures says.
 - A ring that stands doesn't go around the pole, and everyone else does. If it was weaving, it takes half a beat to step to the middle lane, and then doesn't move at all.
 
 **In step with the card** (src/app.stet, src/cards.stet)
 - While a card is followed, every woven beat has the card's figure for that beat, and nobody dances past its end.
 - Only calling a figure, or an encore, takes the card away. A call that's refused doesn't.
-- A card that opens has at most 1,000 pairs and 100,000 beats, and no basket with odd pairs. That good cards open and are read as they're written, and which line of a bad one is blamed, are only tested.
+- A card that opens has at most 1,000 pairs and 100,000 beats, and no basket with odd pairs.
 
 **A saved dance comes back** (src/replays.stet, src/app.stet)
-- An encore, and the card that `s` saves, have the same pairs in the same colors, and the figure of every woven beat.
+- An encore, and the card that's saved, have the same pairs in the same colors, and the figure of every woven beat.
 - With those pairs, following that card to its end gives the dance that was saved, with its last beat finished.
-- That the file opens as that very card is checked on every save, and nothing is written if it doesn't. That every dance within a file's limits passes the check is only tested.
 
-**Saving harms nothing** (src/main.stet, src/app.stet)
-- The program writes files in just one way, which refuses a name that's taken. Choosing the lowest free number, leaving no file after a failure, and truly reporting how the save went are only tested.
+**Saving harms nothing** (src/main.stet, src/app.stet, src/plays.stet)
+- The program writes files in just one way, which refuses a name that's taken.
 - Saving changes nothing in the dance, and the dancers carry on.
-
-**What a save reports** (src/app.stet, src/replays.stet)
-- While a save's message lasts, it knows how many beats the file has, and the pole has just those beats, or the first of them, or those and more. Choosing "Saved as" or "Saved only" from the two numbers is only tested.
+- While a save's message lasts, it knows how many beats the file has, and the pole has just those beats, or the first of them, or those and more.
 - A woven dance is refused for its pairs just when it has more than 1,000, and otherwise for its beats just when it has more than 100,000.
 
-**What's in sight** (src/pole.stet, src/app.stet)
-- In either view, all of the latest beat is in sight, if the pole has a row to show it in.
+**What's in sight** (src/proofs/layout.stet, src/proofs/hints.stet, src/app.stet)
+- All of the latest beat is in sight, squeezed or not, if the pole has a row to show it in.
 - Squeezed, every beat is in sight, up to two beats for each of the pole's rows in satin, or one in threads. Of a longer dance, only that many of the latest are.
 - Squeezed, the hint's count is exactly the beats that aren't in sight, and with no count there are none.
-- For a pole of any size, each hint is chosen just when the table above says. That it's chosen for the pole that's on the screen, and how it fits on its line, are only tested.
 - Squeezed beats are as tall as will fit, in steps of half a row, and never taller than usual. The pole keeps its width.
-- Only `v` switches the view, and all else that it does is clear the status line's message. That the pole is afterward exactly as if you had never switched is only tested.
+- For a pole of any size, each hint is chosen just when the table of hints says. The check behind "Widen the window to see the weave." finds just the poles that have two columns for each pair.
+- No other control squeezes or stretches the pole, and all else that this one does is clear the status line's message.
 
-**The controls** (src/app.stet, src/dyes.stet, src/pole.stet)
-- Each control does its job and changes nothing else. ← and → are only proved to pick another ribbon. That it's the next one along is only tested.
+**The controls** (src/app.stet, src/dyes.stet)
+- Each control changes nothing but what it's for. Picking always moves to another ribbon, and every other control does its whole job.
 - A control is refused only for the reason that it gives. That reason stays true for as long as it's given, and so does the message that over two has replaced the basket. The exception is a save with too many beats, whose message stays up if the dancers unwind to within the limit.
 - Each frame moves the dancers by exactly their pace. They stop by themselves only at the bare pole, or at the end of a card or a single beat.
-- The check behind "Widen the window to see the weave." finds just the poles that have two columns for each pair.
 
 ## What's only tested
-- Which ribbon shows at the cloth's other points, such as along a ribbon's edges and where two touch before their dancers have met, against a slow model that just watches the dancers.
-- Colors and characters on the pole, and the marks below it, from 13 to 289 columns wide.
-- That a terminal with 16 or 256 colors hides no part of a ribbon, in any dye.
-- The view from above: each dancer's color and direction, and that the outside dancer is drawn farther out. That all are in sight is tested at every tick of every change of figure, with up to 24 pairs at 80 by 24, and 16 at 60 by 20.
-- Saving on a disk that's full, fails or loses power, and several saves at once.
-- Which key gives which action, the timer, the words on the screen and putting the terminal back.
+Nothing in this section is proved. `stet test --scripts` tries it on chosen and random cases.
 
-## What's checked at run time
+**The pictures**
+- The tests read back the colors and characters on the pole, and the marks below it, from 13 to 289 columns wide. They check that a loose ribbon is only hidden by a dancer close by, and that 16 or 256 colors hide no part of a ribbon, in any dye.
+- Which ribbon shows at the cloth's other points, such as along a ribbon's edges and where two touch before their dancers have met, is compared with a slow model that just watches the dancers.
+- In the view from above, they check each dancer's color and direction, and that the outside dancer is drawn farther out. They check that all are in sight at every moment of every change of figure, with up to 24 pairs at 80 by 24, and 16 at 60 by 20.
+- They check that after squeezing and stretching, the pole is exactly as if you had done neither.
+
+**The keys and the words**
+- The tests check which key does what, that ← and → pick the next ribbon along, that the timer runs, and that the terminal is put back.
+- They check the words on the screen, including the choice between "Saved as" and "Saved only", that a hint is chosen for the pole that's on the screen, and how it fits on its line.
+
+**Cards and saving**
+- The tests check that good cards open and are read as they're written, and which line of a bad one is blamed.
+- They check that every dance within a file's limits can be written as a card that opens.
+- They check that a save takes the lowest free number, leaves no file after a failure, and truly reports how it went. That includes a disk that's full, fails or loses power, and several saves at once.
+
+## What's checked as it runs
+Every save first checks that its text opens as that very card, and writes nothing if it doesn't.
+
 Indexes and arithmetic that aren't proved safe are checked as the program runs, and so is that the picked dancer is found when you pick the next. The proofs say nothing about a call that fails such a check, as one with quadrillions of pairs would.
