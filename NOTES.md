@@ -7,7 +7,7 @@
 4. **Backward undoes forward.** Dancing backward gives back exactly the plait and the places that there were before, through any changes of figure.
 5. **What's woven stays woven.** Only unwinding, or starting a new dance or an encore, takes a crossing away. Nobody joins or leaves in the middle of a dance.
 6. **A figure is what it's called.** For as long as a figure lasts, every dancer of both rings goes over and under as its name says, with any number of pairs that it's danced with. "Over three, under one" is named for the roses, so the thorns go under three and over one. A ring that stands still doesn't move, except that one that was weaving may take half a beat to step into the middle lane.
-7. **No odd basket.** Whatever keys are pressed, in any order and however fast, no beat of the basket is danced with an odd number of pairs, even one pair. While they're odd, a call for it is refused, and a basket that was already planned is danced, marked and saved as over two. The key that makes them odd says so, if a basket is called or on the card. With even pairs, a card's baskets come back, but a called one has to be called again.
+7. **No odd basket.** Whatever keys are pressed, in any order and however fast, no beat of the basket is danced with an odd number of pairs, even one pair. While they're odd, a call for it is refused ("The basket needs an even number of pairs."), and a basket that was already planned is danced, marked and saved as over two. The key that makes them odd says so, if a basket is called or on the card: "No basket with odd pairs: over two instead." With even pairs, a card's baskets come back, but a called one has to be called again.
 8. **The screen tells the truth.** A message or a hint is true for as long as it's shown. "Saved as" means all of it: that file has every beat on the pole.
 9. **A saved dance comes back.** A saved card always opens. Danced to its end, it gives exactly the pole that was saved, with its last beat finished: every crossing and every color. So does an encore.
 10. **In step with the card.** While a card is followed, no keys, pace or unwinding put a beat out of step with it, or dance past its end.
@@ -26,7 +26,7 @@ These are the ones that neither SPEC.md nor README.md gives.
 - Space during a single beat dances on, and doesn't pause.
 - Pairs may join or leave whenever nothing is woven, also after unwinding to the bare pole. A dance needs at least one, and has no upper limit. The limits on pairs and beats are only on files, so an encore may exceed them.
 - A new dance or an encore keeps the colors and the pace. A new dance also keeps the figure or the card, but doesn't bring back a card that was set aside.
-- A key that's refused only gives its reason, and the dancers carry on. `s` and `e` are refused with nothing woven. Space and `.` are refused at a card's end, unless the dancers are reversed.
+- A key that's refused only gives its reason, and the dancers carry on. `s` and `e` are refused on a bare pole: "Nothing is woven yet." Unless the dancers are reversed, space and `.` are refused at a card's end: "The card has ended: call a figure to go on."
 
 ### Colors
 - Recoloring changes a whole ribbon, including what's woven, and isn't undone by unwinding.
@@ -44,7 +44,8 @@ These are the ones that neither SPEC.md nor README.md gives.
 ### The words on the screen
 - The status line names the figure that's being woven or unwound. While a card is followed it counts "beat 5/12", and at the card's end "Finished" replaces "Paused". It says "Reversed" while the dancers rest facing backward.
 - A refusal, a message about saving, or the message that the basket was replaced, takes the status line ahead of all else. It lasts until the next action, even `t` or `v`, or until the dance begins or is all unwound.
-- "Saved only" appears as soon as a beat begins that isn't in the file, and its second number follows the dance. A dance that exceeds both of a file's limits is refused for its pairs.
+- "Saved only" appears as soon as a beat begins that isn't in the file, and its second number follows the dance.
+- A save that leaves no file gives the first reason that applies: "Not saved: a card holds 1,000 pairs at most.", "Not saved: a card holds 100,000 beats at most." or "Couldn't save the dance."
 - The fit of the squeezed view, the hints and the request to widen the window follow the dance, the texture and the window's size at once. No key dismisses a hint that still applies.
 - A hint has the style of the status line's warnings. If its line would be too long, the hint has it to itself, and is cut short with an ellipsis if it still doesn't fit.
 - The count of beats out of sight has commas, as in "1,200 beats". The status line's counts of beats are plain digits.
@@ -55,4 +56,4 @@ These are the ones that neither SPEC.md nor README.md gives.
 - A card's words are in lower case, and its numbers are plain digits. A tab counts as a space, a comment may be indented and in any encoding, and a byte-order mark is ignored. A `#` later in a line doesn't start a comment.
 - A `roses` or `thorns` line needs at least one color. It may have more than there are pairs, and those wait for pairs who join.
 - A bad or unreadable card is refused before the screen changes, with exit status 1 and one line on standard error. A card with no figure is refused with no line number.
-- A save takes the lowest number from 1 that no file, folder or link has. If it can't be written, the status line says so and no file is left. If the whole file is in place and the disk only fails to sync its folder, it counts as saved.
+- A save takes the lowest number from 1 that no file, folder or link has. If it can't be written, no file is left. If the whole file is in place and the disk only fails to sync its folder, it counts as saved.
